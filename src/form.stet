@@ -1,0 +1,34 @@
+// What the astronomer enters. Each number's range is in its type, so a Form is always one that can
+// be planned.
+import ./instrument { Hundredths, Moon }
+
+pub type Magnitude = Hundredths where 0 <= it <= 30
+pub type TargetMagnitude = Hundredths where 8 <= it <= 30
+
+// The width at half height of a star's image in r, in arcseconds, as it arrives at the detector.
+pub type Seeing = Hundredths where 0.3 <= it <= 5
+pub type Airmass = Hundredths where 1 <= it <= 3
+
+// The magnitudes of light that are lost to cloud.
+pub type Cloud = Hundredths where 0 <= it <= 3
+
+// A signal-to-noise ratio.
+pub type Goal = Int where 1 <= it <= 1000
+
+// The ends of each range may be in either order. The cloud may be anything from none to `cloud`.
+pub data Sky {
+  seeing_from: Seeing = 0.7,
+  seeing_to: Seeing = 1.1,
+  airmass_from: Airmass = 1.1,
+  airmass_to: Airmass = 1.5,
+  cloud: Cloud = 0,
+  moon: Moon = :dark,
+}
+
+// What's known and wanted in one filter.
+pub data Band {
+  is_wanted: Bool = true,
+  target: TargetMagnitude,
+  neighbor: Magnitude?,
+  goal: Goal = 20,
+}
