@@ -1,6 +1,6 @@
 // What the astronomer enters. Each number's range is in its type, so a Form is always one that can
 // be planned.
-import ./instrument { Hundredths, Moon }
+import ./instrument { Filter, Hundredths, Moon, Pattern, Readout }
 
 pub type Magnitude = Hundredths where 0 <= it <= 30
 pub type TargetMagnitude = Hundredths where 8 <= it <= 30
@@ -14,6 +14,7 @@ pub type Cloud = Hundredths where 0 <= it <= 3
 
 // A signal-to-noise ratio.
 pub type Goal = Int where 1 <= it <= 1000
+pub type Hours = Hundredths where 0 <= it <= 1000
 
 // The ends of each range may be in either order. The cloud may be anything from none to `cloud`.
 pub data Sky {
@@ -32,3 +33,21 @@ pub data Band {
   neighbor: Magnitude?,
   goal: Goal = 20,
 }
+
+pub data Form {
+  name: Text = "",
+  awarded: Hours = 2,
+  pattern: Pattern = :box,
+  readout: Readout = :slow,
+  sky: Sky = Sky {},
+  // One for each filter, in the filters' order. These start as a worked example.
+  bands: [Band; 5] = [
+    Band { is_wanted: false, target: 24.8, neighbor: 17.3, goal: 5 },
+    Band { target: 24.1, neighbor: 15.9 },
+    Band { target: 23.5, neighbor: 15.2 },
+    Band { target: 23.1, neighbor: 14.9, goal: 15 },
+    Band { is_wanted: false, target: 22.9, neighbor: 14.8, goal: 10 },
+  ],
+}
+
+pub fn Form.band(self, filter: Filter) -> Band { @bands[Int(filter)] }

@@ -1,0 +1,141 @@
+// The target's signal, and the noise that comes with it, in the poorest conditions entered.
+//
+// The target is measured in a circle whose radius is the image's width at half height. That holds
+// exactly 15/16 of a Gaussian.
+import ./form { Form, Goal }
+import ./instrument { Filter, Pattern }
+import ./light { per_electron }
+
+pub type Seconds = Int where 1 <= it <= instrument.longest_exposure
+pub type Count = Int where 1 <= it <= instrument.most_exposures
+
+pub data Exposures { seconds: Seconds, count: Count }
+
+// These bounds are a little above what any form can give, and keep the arithmetic inside an i128.
+type Signal = Int where 1 <= it <= 30_000_000_000_000
+type Variance = Int where 0 <= it <= 1_000_000_000_000
+
+// What's collected in the circle, in millionths of an electron. `readout` is a variance for each
+// exposure. The others are for each second, and a count of electrons is its own variance.
+pub data Aperture { target: Signal, sky: Variance, dark: Variance, readout: Variance }
+
+pub table Source | title: Str {
+  target         | "target"
+  sky            | "sky"
+  dark           | "dark current"
+  readout        | "readout"
+  flat_field     | "flat field"
+}
+
+// In the softest seeing, at the highest airmass and under the thickest cloud.
+pub fn Aperture.new(form: Form, filter: Filter) -> Aperture {
+  sky = form.sky
+  airmass = max(sky.airmass_from, sky.airmass_to)
+  star = light.star_at_least(filter, form.band(filter).target, airmass, sky.cloud)
+  pixels = pixels_in_circle(light.image_width(filter, max(sky.seeing_from, sky.seeing_to)))
+  Aperture {
+    target: star * 15 / 16,
+    sky: pixels * light.sky_rate(filter, sky.moon),
+    dark: pixels * light.dark_rate,
+    readout: pixels * form.readout.noise * form.readout.noise * per_electron,
+  }
+}
+
+fn pixels_in_circle(radius: Int) -> Int {
+  (31_416 * radius * radius).ceil_div(10_000 * light.width_units * light.width_units)
+}
+
+// The square of the signal-to-noise ratio that the flat field alone would allow.
+pub fn squared_ceiling(pattern: Pattern) -> Int {
+  instrument.flat_field_precision * instrument.flat_field_precision * pattern.points
+}
+
+// Whether signal / sqrt(variance + signal² / ceiling²) is at least `goal`, with both sides squared
+// and the fractions cleared.
+pub spec fn reaches(
+  aperture: Aperture,
+  pattern: Pattern,
+  seconds: Int,
+  count: Int,
+  goal: Goal,
+) -> Bool {
+  signal = aperture.target * seconds * count
+  variance = signal + (aperture.sky + aperture.dark) * seconds * count + aperture.readout * count
+  ceiling = squared_ceiling(pattern)
+  signal * signal * ceiling >= goal * goal * (variance * per_electron * ceiling + signal * signal)
+}
+
+// The fewest exposures of this length that reach the goal, or none if the sequencer's most don't.
+pub fn Aperture.fewest_exposures(self, pattern: Pattern, seconds: Seconds, goal: Goal) -> Count? {
+  claim every count: Count {
+    reaches(self, pattern, seconds, count, goal) == (result is some(fewest) and count >= fewest)
+  }
+
+  // Dividing `reaches` by the count leaves `count * gain >= need`.
+  ceiling = squared_ceiling(pattern)
+  signal = i128(@target * seconds)
+  variance = i128((@target + @sky + @dark) * seconds + @readout)
+  gain = signal * signal * (ceiling - goal * goal)
+  need = variance * per_electron * ceiling * (goal * goal)
+  prove need > 0
+  prove every count: Count {
+    reaches(self, pattern, seconds, count, goal) == (count * gain >= need)
+  } by {
+    divide_by_count(count, signal, variance, ceiling, goal)
+  }
+
+  if gain <= 0 { return none }
+  least = (need + gain - 1) / gain
+  prove least >= 1 and every count: Count { (count * gain >= need) == (count >= least) }
+  Count.of(least)
+}
+
+proof fn divide_by_count(count: Int, signal: Int, variance: Int, ceiling: Int, goal: Int) {
+  require count >= 1
+
+  spec squared = count * signal * count * signal
+  spec surplus = count * signal * signal * (ceiling - goal * goal)
+    - variance * per_electron * ceiling * goal * goal
+  claim (squared * ceiling >= goal * goal * (count * variance * per_electron * ceiling + squared))
+    == (surplus >= 0)
+
+  prove squared * ceiling - goal * goal * (count * variance * per_electron * ceiling + squared)
+    == count * surplus
+  prove (count * surplus >= 0) == (surplus >= 0)
+}
+
+// The noise in a set of exposures, for showing. Whether a goal is reached is decided exactly,
+// above.
+pub data Budget { aperture: Aperture, pattern: Pattern, exposures: Exposures }
+
+// In electrons.
+pub fn Budget.signal(self) -> F64 { @collected(@aperture.target) }
+
+// In electrons squared.
+pub fn Budget.variance(self, source: Source) -> F64 {
+  match source {
+    :target => @signal()
+    :sky => @collected(@aperture.sky)
+    :dark => @collected(@aperture.dark)
+    :readout => F64(@aperture.readout) * F64(@exposures.count) / F64(per_electron)
+    :flat_field => @signal() * @signal() / F64(squared_ceiling(@pattern))
+  }
+}
+
+// In electrons.
+pub fn Budget.noise(self) -> F64 { @total_variance().sqrt() }
+
+pub fn Budget.signal_to_noise(self) -> F64 { @signal() / @noise() }
+
+// A source's part of the variance, from 0 to 1.
+pub fn Budget.share(self, source: Source) -> F64 { @variance(source) / @total_variance() }
+
+pub fn Budget.dominant(self) -> Source {
+  Source.all.max_by(source => @variance(source)) else panic("there are sources of noise")
+}
+
+fn Budget.total_variance(self) -> F64 { Source.all.sum(source => @variance(source)) }
+
+fn Budget.collected(self, rate: Int) -> F64 {
+  F64(rate) * F64(@exposures.seconds * @exposures.count) / F64(per_electron)
+}

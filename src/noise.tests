@@ -1,0 +1,79 @@
+import ./form { Band, Sky }
+
+// Each second gives 1 e- from the target and 3 from the sky, and each readout a variance of 100.
+const simple = Aperture { target: 1_000_000, sky: 3_000_000, dark: 0, readout: 100_000_000 }
+
+fn form_with(target: form.TargetMagnitude, sky: Sky) -> Form {
+  Form { sky, bands: [Band { target, neighbor: none }; 5] }
+}
+
+fn dominant(form: Form, filter: Filter, seconds: Seconds) -> Source {
+  exposures = Exposures { seconds, count: 4 }
+  Budget { aperture: Aperture(form, filter), pattern: :box, exposures }.dominant()
+}
+
+test "the aperture is for the poorest conditions, whichever is entered first" {
+  sky = each(
+    Sky { seeing_from: 0.5, seeing_to: 1, airmass_from: 1, airmass_to: 2, cloud: 0.3 },
+    Sky { seeing_from: 1, seeing_to: 0.5, airmass_from: 2, airmass_to: 1, cloud: 0.3 },
+  )
+
+  // The star is dimmed to the zero point, and a circle of radius 5 has 79 pixels.
+  expect Aperture(form_with(26, sky), :r)
+    == Aperture { target: 937_500, sky: 79 * 5_273_027, dark: 79 * 5_000, readout: 79 * 16_000_000 }
+}
+
+test "a budget adds its variances" {
+  budget = Budget {
+    aperture: simple,
+    pattern: :box,
+    exposures: Exposures { seconds: 100, count: 4 },
+  }
+
+  expect Source.all.map(source => budget.variance(source)) == [400.0, 1200.0, 0.0, 400.0, 4.0]
+  expect budget.signal_to_noise().to_fixed(3) == "8.935"
+  expect budget.share(:sky).to_fixed(3) == "0.599"
+}
+
+test "the fewest exposures are the first that pass the goal" {
+  // Five give 9.99, and six give 10.94.
+  expect simple.fewest_exposures(:box, 100, 10) == 6
+  expect simple.fewest_exposures(:box, 100, 1) == 1
+  expect simple.fewest_exposures(:box, 1, 10) is none
+}
+
+test "no number of exposures reaches the flat field's ceiling" {
+  bright = Aperture { ..simple, target: 10_000_000_000 }
+  expect bright.fewest_exposures(:stare, 900, 99) == 1
+  expect bright.fewest_exposures(:stare, 900, 100) is none
+  expect bright.fewest_exposures(:box, 900, 100) == 1
+}
+
+test "each regime has its own dominant noise" {
+  expect dominant(form_with(24, Sky {}), :r, 600) == :sky
+  expect dominant(form_with(24, Sky {}), :u, 10) == :readout
+  expect dominant(form_with(18, Sky {}), :r, 2) == :target
+  expect dominant(form_with(15, Sky {}), :r, 30) == :flat_field
+}
+
+test "the ratio that's shown agrees with the exact count" (
+  form: Form,
+  filter: Filter,
+  seconds: Seconds,
+  goal: Goal,
+) {
+  aperture = Aperture(form, filter)
+  fewest = aperture.fewest_exposures(form.pattern, seconds, goal)
+  count = each(fewest else instrument.most_exposures, max((fewest else 1) - 1, 1))
+  ratio = Budget {
+    aperture,
+    pattern: form.pattern,
+    exposures: Exposures { seconds, count },
+  }.signal_to_noise()
+
+  if count == fewest {
+    expect ratio >= F64(goal) * (1.0 - 1e-12)
+  } else {
+    expect ratio < F64(goal) * (1.0 + 1e-12)
+  }
+}
