@@ -1,0 +1,125 @@
+// Chooses the length and the number of exposures for one filter.
+import ./form { Form, Goal }
+import ./instrument { Filter, Pattern }
+import ./noise { Aperture, Count, Exposures, Seconds }
+import ./saturation
+
+pub type Plan = exposures(Exposures) | unreachable(Obstacle)
+
+pub type Obstacle =
+  // Even the shortest exposure overloads the detector.
+  | too_bright
+  // The flat field's error alone is more than the goal allows.
+  | flat_field
+  // This is the most that can be taken, and it falls short.
+  | too_faint(Exposures)
+
+// Whether these exposures would do: they're safe, they finish the pattern and they reach the goal.
+pub spec fn would_do(form: Form, filter: Filter, seconds: Seconds, count: Count) -> Bool {
+  saturation.is_safe(filter, form.band(filter), form.sky, seconds)
+    and count % form.pattern.points == 0
+    and noise.reaches(Aperture(form, filter), form.pattern, seconds, count, form.band(filter).goal)
+}
+
+// The time from the start of one exposure to the start of the next.
+pub fn cadence(form: Form, seconds: Seconds) -> Int {
+  seconds + form.readout.seconds + offset_seconds(form.pattern)
+}
+
+// The telescope moves after every exposure. The last move of a cycle returns to the first point.
+pub fn offset_seconds(pattern: Pattern) -> Int {
+  if pattern.points > 1 { instrument.offset_seconds } else { 0 }
+}
+
+pub fn choose(form: Form, filter: Filter) -> Plan {
+  claim if result is :exposures(chosen) { would_do(form, filter, chosen.seconds, chosen.count) }
+
+  // If anything would do, there's a plan, and it's no slower.
+  claim every seconds: Seconds, count: Count {
+    if would_do(form, filter, seconds, count) {
+      result is :exposures(chosen)
+        and chosen.count * cadence(form, chosen.seconds) <= count * cadence(form, seconds)
+    }
+  }
+
+  band = form.band(filter)
+  safe = saturation.safe_seconds(filter, band, form.sky)
+  if safe == 0 { return :unreachable(:too_bright) }
+
+  longest = min(safe, instrument.longest_exposure)
+  if quickest(form, Aperture(form, filter), band.goal, longest) is some(found) {
+    return :exposures(found)
+  }
+
+  if band.goal * band.goal >= noise.squared_ceiling(form.pattern) {
+    return :unreachable(:flat_field)
+  }
+
+  most = instrument.most_exposures - instrument.most_exposures % form.pattern.points
+  :unreachable(:too_faint(Exposures { seconds: longest, count: most }))
+}
+
+// Tries every length, since whole patterns make the time jump about as the length grows. Of two
+// that take the same time, the one with longer exposures wins, as it loses less to overheads.
+fn quickest(form: Form, aperture: Aperture, goal: Goal, longest: Seconds) -> Exposures? {
+  claim if result is some(found) {
+    found.seconds <= longest
+      and found.count % form.pattern.points == 0
+      and noise.reaches(aperture, form.pattern, found.seconds, found.count, goal)
+  }
+
+  claim every seconds in 1..=longest, count: Count {
+    if count % form.pattern.points == 0
+        and noise.reaches(aperture, form.pattern, seconds, count, goal) {
+      result is some(found) and duration(form, found) <= count * cadence(form, seconds)
+    }
+  }
+
+  var best: Exposures? = none
+  for seconds in 1..longest + 1 {
+    invariant if best is some(found) {
+      found.seconds <= longest
+        and found.count % form.pattern.points == 0
+        and noise.reaches(aperture, form.pattern, found.seconds, found.count, goal)
+    }
+
+    invariant every tried in 1..seconds, count: Count {
+      if count % form.pattern.points == 0
+          and noise.reaches(aperture, form.pattern, tried, count, goal) {
+        best is some(found) and duration(form, found) <= count * cadence(form, tried)
+      }
+    }
+
+    count = fewest_in_whole_patterns(aperture, form.pattern, seconds, goal) else continue
+    candidate = Exposures { seconds, count }
+    if best is some(found) and duration(form, found) < duration(form, candidate) { continue }
+    best = candidate
+  }
+
+  best
+}
+
+fn fewest_in_whole_patterns(
+  aperture: Aperture,
+  pattern: Pattern,
+  seconds: Seconds,
+  goal: Goal,
+) -> Count? {
+  claim if result is some(fewest) {
+    fewest % pattern.points == 0 and noise.reaches(aperture, pattern, seconds, fewest, goal)
+  }
+
+  claim every count: Count {
+    if count % pattern.points == 0 and noise.reaches(aperture, pattern, seconds, count, goal) {
+      result is some(fewest) and fewest <= count
+    }
+  }
+
+  needed = try aperture.fewest_exposures(pattern, seconds, goal)
+  Count.of(needed.round_up(pattern.points))
+}
+
+// The time that the exposures take, with their readouts and offsets.
+pub fn duration(form: Form, exposures: Exposures) -> Int {
+  exposures.count * cadence(form, exposures.seconds)
+}

@@ -1,0 +1,56 @@
+import ./form { Band, Magnitude, Sky, TargetMagnitude }
+import ./noise { Budget }
+
+fn asking(target: TargetMagnitude, neighbor: Magnitude?, goal: Goal) -> Form {
+  Form { bands: [Band { target, neighbor, goal }; 5] }
+}
+
+fn exposures(count: Count, seconds: Seconds) -> Plan { :exposures(Exposures { seconds, count }) }
+
+// The figures in these two come from a search of every length and count, in floating point.
+test "with no neighbor, one cycle of long exposures is quickest" {
+  expect choose(asking(23.5, none, 20), :r) == exposures(4, 317)
+}
+
+test "a bright neighbor forces more and shorter exposures" {
+  expect choose(asking(23.5, 15.2, 20), :r) == exposures(36, 38)
+}
+
+test "an easy goal still gets a whole pattern" {
+  pattern = each(Pattern.all)
+  expect choose(Form { ..asking(16, none, 1), pattern }, :r) == exposures(pattern.points, 1)
+}
+
+test "each obstacle is told apart" {
+  expect choose(asking(23.5, 9, 20), :r) == :unreachable(:too_bright)
+  expect choose(asking(8, none, 20), :r) == :unreachable(:too_bright)
+  expect choose(asking(17, none, 200), :r) == :unreachable(:flat_field)
+  expect choose(asking(30, none, 20), :r)
+    == :unreachable(:too_faint(Exposures { seconds: 900, count: 996 }))
+}
+
+test "more points lift the flat field's ceiling" {
+  expect choose(Form { ..asking(17, none, 200), pattern: :grid }, :r) is :exposures(_)
+}
+
+test "a plan keeps its quality when the night is better than feared" (
+  form: Form,
+  filter: Filter,
+  other: Sky,
+) {
+  :exposures(chosen) = choose(form, filter) else return
+  seeing = min(other.seeing_from, max(form.sky.seeing_from, form.sky.seeing_to))
+  airmass = min(other.airmass_from, max(form.sky.airmass_from, form.sky.airmass_to))
+  sky = Sky {
+    seeing_from: seeing,
+    seeing_to: seeing,
+    airmass_from: airmass,
+    airmass_to: airmass,
+    cloud: min(other.cloud, form.sky.cloud),
+    moon: form.sky.moon,
+  }
+
+  aperture = Aperture(Form { ..form, sky }, filter)
+  ratio = Budget { aperture, pattern: form.pattern, exposures: chosen }.signal_to_noise()
+  expect ratio >= F64(form.band(filter).goal) * (1.0 - 1e-12)
+}
