@@ -1,0 +1,152 @@
+// A whole request: the operator's sequence, how long it takes, and whether that fits the award.
+import ./form { Form }
+import ./instrument { Filter }
+import ./noise { Exposures }
+import ./plan { Obstacle }
+
+// The exposures through one filter.
+pub data Run { filter: Filter, exposures: Exposures }
+
+// A filter that's wanted, and why its goal can't be reached.
+pub data Refusal { filter: Filter, obstacle: Obstacle }
+
+pub type Request {
+  pub readonly form: Form,
+  pub readonly runs: List<Run>,
+  pub readonly refusals: List<Refusal>,
+}
+  claim every run in @runs {
+    plan.would_do(@form, run.filter, run.exposures.seconds, run.exposures.count)
+  }
+
+  // Each filter that's wanted is run or refused, once, and no other is.
+  claim every filter in Filter.all {
+    mentions(@runs, @refusals, filter) == if @form.band(filter).is_wanted { 1 } else { 0 }
+  }
+
+spec fn mentions(runs: [Run], refusals: [Refusal], filter: Filter) -> Int {
+  runs.count(run => run.filter == filter) + refusals.count(refusal => refusal.filter == filter)
+}
+
+pub type Action = acquire | change_filter(Filter) | expose(Run)
+pub data Step { action: Action, seconds: Int }
+
+// What the time is spent on.
+pub table Expense | title: Str {
+  exposure        | "Exposure"
+  readout         | "Readout"
+  offsets         | "Pattern offsets"
+  filter_changes  | "Filter changes"
+  acquisition     | "Acquisition"
+}
+
+pub type Verdict = empty | incomplete | too_long | fits
+
+pub fn Request.new(form: Form) -> Request {
+  claim identical(result.form, form)
+  claim every run in result.runs { plan.choose(form, run.filter) == :exposures(run.exposures) }
+  claim every refusal in result.refusals {
+    plan.choose(form, refusal.filter) == :unreachable(refusal.obstacle)
+  }
+
+  var runs = List<Run>(), refusals = List<Refusal>()
+  for done, filter in Filter.all {
+    invariant every run in runs {
+      plan.choose(form, run.filter) == :exposures(run.exposures)
+        and plan.would_do(form, run.filter, run.exposures.seconds, run.exposures.count)
+    }
+
+    invariant every refusal in refusals {
+      plan.choose(form, refusal.filter) == :unreachable(refusal.obstacle)
+    }
+
+    invariant every other in Filter.all {
+      mentions(runs, refusals, other)
+        == if Int(other) < done and form.band(other).is_wanted { 1 } else { 0 }
+    }
+
+    if not form.band(filter).is_wanted { continue }
+    match plan.choose(form, filter) {
+      :exposures(exposures) => runs.push(Run { filter, exposures })
+      :unreachable(obstacle) => refusals.push(Refusal { filter, obstacle })
+    }
+  }
+
+  Request { form, runs, refusals }
+}
+
+// The operator's sequence. The wheel may be anywhere at the start, so the first filter is changed
+// to as well. With nothing to expose, there's nothing to acquire either.
+pub fn Request.steps(self) -> List<Step> {
+  claim result.sum(step => step.seconds) == time_needed(@form, @runs)
+
+  if @runs.is_empty() { return [] }
+  var steps: List<Step> = [Step { action: :acquire, seconds: instrument.acquisition_seconds }]
+  for done, run in @runs {
+    invariant steps.sum(step => step.seconds)
+      == instrument.acquisition_seconds + @runs[..done].sum(earlier => time_for_run(@form, earlier))
+
+    steps.push(Step {
+      action: :change_filter(run.filter),
+      seconds: instrument.filter_change_seconds,
+    })
+
+    steps.push(Step { action: :expose(run), seconds: plan.duration(@form, run.exposures) })
+  }
+
+  steps
+}
+
+// Every second that the telescope is busy, straight from the instrument's tables.
+pub spec fn time_needed(form: Form, runs: [Run]) -> Int {
+  if runs.size == 0 { return 0 }
+  instrument.acquisition_seconds + runs.sum(run => time_for_run(form, run))
+}
+
+spec fn time_for_run(form: Form, run: Run) -> Int {
+  count = run.exposures.count
+  moves = if form.pattern is :stare { 0 } else { count }
+  instrument.filter_change_seconds
+    + count * run.exposures.seconds
+    + count * form.readout.seconds
+    + moves * instrument.offset_seconds
+}
+
+pub fn Request.total_seconds(self) -> Int {
+  claim result == time_needed(@form, @runs)
+
+  @steps().sum(step => step.seconds)
+}
+
+pub fn Request.seconds_on(self, expense: Expense) -> Int {
+  count = @runs.sum(run => run.exposures.count)
+  match expense {
+    :exposure => @runs.sum(run => run.exposures.count * run.exposures.seconds)
+    :readout => count * @form.readout.seconds
+    :offsets => count * plan.offset_seconds(@form.pattern)
+    :filter_changes => @runs.size * instrument.filter_change_seconds
+    :acquisition => if @runs.is_empty() { 0 } else { instrument.acquisition_seconds }
+  }
+}
+
+// A hundredth of an hour is 36 seconds.
+pub fn Request.awarded_seconds(self) -> Int { @form.awarded.units * 36 }
+
+pub fn Request.verdict(self) -> Verdict {
+  claim (result is :fits)
+    == (@runs.size > 0
+      and time_needed(@form, @runs) * 100 <= @form.awarded.units * 3600
+      and every filter in Filter.all {
+        if @form.band(filter).is_wanted { @runs.any(run => run.filter == filter) }
+      })
+
+  if not @refusals.is_empty() {
+    spec refused = @refusals[0].filter
+    prove @refusals.count(refusal => refusal.filter == refused) >= 1
+    prove @form.band(refused).is_wanted and not @runs.any(run => run.filter == refused)
+    return :incomplete
+  }
+
+  if @runs.is_empty() { return :empty }
+  if @total_seconds() > @awarded_seconds() { :too_long } else { :fits }
+}

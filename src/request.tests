@@ -1,0 +1,48 @@
+import ./form { Band }
+
+const unwanted = Band { is_wanted: false, target: 20, neighbor: none }
+
+// This needs 36 exposures of 38 s in r.
+const faint = Band { target: 23.5, neighbor: 15.2 }
+const only_r = Form { bands: [unwanted, unwanted, faint, unwanted, unwanted] }
+
+test "the sequence acquires, changes the filter and exposes" {
+  run = Run { filter: :r, exposures: Exposures { seconds: 38, count: 36 } }
+  expect Request(only_r).steps() == [
+    Step { action: :acquire, seconds: 300 },
+    Step { action: :change_filter(:r), seconds: 35 },
+    Step { action: :expose(run), seconds: 36 * (38 + 42 + 8) },
+  ]
+  expect Expense.all.map(expense => Request(only_r).seconds_on(expense))
+    == [36 * 38, 36 * 42, 36 * 8, 35, 300]
+}
+
+test "a stare has no offsets" {
+  expect Request(Form { ..only_r, pattern: :stare }).seconds_on(:offsets) == 0
+}
+
+test "a request fits an award that it fills exactly" {
+  // One exposure of 19 s takes 300 + 35 + 19 + 42 = 396 s, which is 0.11 hours.
+  var form = Form { ..only_r, pattern: :stare, awarded: 0.11 }
+  form.bands[2] = Band { target: 21.83, neighbor: none, goal: 10 }
+  expect Request(form).total_seconds() == 396 and Request(form).verdict() == :fits
+  expect Request(Form { ..form, awarded: 0.1 }).verdict() == :too_long
+}
+
+test "an unreachable filter is left out, and the request is incomplete however long the award" {
+  var form = Form { ..only_r, awarded: 1000 }
+  form.bands[0] = Band { target: 20, neighbor: 3 }
+  request = Request(form)
+  expect request.refusals == [Refusal { filter: :u, obstacle: :too_bright }]
+  expect request.steps() == Request(only_r).steps() and request.verdict() == :incomplete
+}
+
+test "a form with no filters takes no time" {
+  request = Request(Form { bands: [unwanted; 5] })
+  expect request.steps() == [] and request.total_seconds() == 0 and request.verdict() == :empty
+}
+
+test "the expenses add up to the total" (form: Form) {
+  request = Request(form)
+  expect Expense.all.sum(expense => request.seconds_on(expense)) == request.total_seconds()
+}
