@@ -36,7 +36,7 @@ pub data Band {
 
 pub data Form {
   name: Text = "",
-  awarded: Hours = 2,
+  awarded: Hours = 3,
   pattern: Pattern = :box,
   readout: Readout = :slow,
   sky: Sky = Sky {},

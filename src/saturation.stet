@@ -59,6 +59,15 @@ fn fullest_pixel(filter: Filter, band: Band, sky: Sky) -> Pixel {
   }
 }
 
+// The charge in the fullest pixel, rounded up.
+pub fn peak_electrons(filter: Filter, band: Band, sky: Sky, seconds: Size) -> Int {
+  pixel = fullest_pixel(filter, band, sky)
+  Int(
+    (pixel.charge_per_second * seconds * instrument.pixel_limit + pixel.capacity - 1)
+      / pixel.capacity
+  )
+}
+
 // Returns 0 if even one second is too long. The shutter's own limit isn't applied here.
 pub fn safe_seconds(filter: Filter, band: Band, sky: Sky) -> Size {
   claim every seconds: Size { is_safe(filter, band, sky, seconds) == (seconds <= result) }

@@ -3,6 +3,7 @@ const overhead = Sky { seeing_from: 1, seeing_to: 2, airmass_from: 1, airmass_to
 
 // The neighbor gives 10^4.8 = 63,096 e-/s, and 0.8826 / 25 of that is 2,228. The sky adds 5.
 expect safe_seconds(:r, faint, overhead) == 40
+expect peak_electrons(:r, faint, overhead, 40) == 89_318
 
 test "the sharper seeing and the lower airmass count, whichever is entered first" {
   swapped = Sky { seeing_from: 2, seeing_to: 1, airmass_from: 2, airmass_to: 1 }

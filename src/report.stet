@@ -1,0 +1,113 @@
+// The finished request, as plain text for the operator.
+import unicode
+import ./form { Form }
+import ./instrument { Filter }
+import ./request { Action, Expense, Request }
+import ./wording { clock }
+
+pub fn text(planned: Request) -> Text {
+  var sections: List<Text> = [heading(planned), setup(planned.form)]
+  if planned.verdict() is not :empty { sections.push(estimates(planned)) }
+  if not planned.runs.is_empty() { sections.append([sequence(planned), expenses(planned)]) }
+  sections.join("\n")
+}
+
+fn heading(planned: Request) -> Text {
+  asked = planned.form
+  name = if asked.name.is_empty() { "an unnamed target" } else { asked.name }
+  var lines = "EXPOSURE REQUEST for {name}\n{instrument.title}\n\n{wording.verdict(planned)}\n"
+  for refusal in planned.refusals {
+    filter = refusal.filter
+    lines.add(
+      "S/N {asked.band(filter).goal} can't be reached in {filter.name}, so it's left out.\n"
+    )
+    lines.add("  {wording.reason(asked, filter, refusal.obstacle)}\n")
+  }
+
+  lines
+}
+
+fn setup(asked: Form) -> Text {
+  sky = asked.sky
+  sharpest = min(sky.seeing_from, sky.seeing_to)
+  lowest = min(sky.airmass_from, sky.airmass_to)
+  offsets = asked.pattern.offsets().map(((east, north)) => "({east},{north})")
+  rows: List<List<Text>> = [
+    ["Seeing", "{sharpest} to {max(sky.seeing_from, sky.seeing_to)} arcsec"],
+    ["Airmass", "{lowest} to {max(sky.airmass_from, sky.airmass_to)}"],
+    ["Sky", "{sky.moon.name}, with up to {sky.cloud} mag of cloud"],
+    ["Readout", asked.readout.name],
+    ["Pattern", "{asked.pattern.name}, in arcsec east and north of the target:"],
+    ["", offsets.join(" ")],
+    ["Caution", "Sharper seeing, a lower airmass or more moon may overload pixels."],
+  ]
+  unicode.format_table(rows, [])
+}
+
+fn estimates(planned: Request) -> Text {
+  asked = planned.form
+  var rows: List<List<Text>> = [
+    ["Filter", "Target", "Neighbor", "Goal", "S/N", "Signal e-", "Noise e-", "Peak", "Main noise"],
+  ]
+  for filter in Filter.all.filter(each => asked.band(each).is_wanted) {
+    band = asked.band(filter)
+    neighbor = if band.neighbor is some(magnitude) { "{magnitude}" } else { "none" }
+    entered: List<Text> = [filter.name, "{band.target}", neighbor, "{band.goal}"]
+    rows.push(entered + outcome(planned, filter))
+  }
+
+  unicode.format_table(rows, [:left, :right, :right, :right, :right, :right, :right, :right])
+}
+
+fn outcome(planned: Request, filter: Filter) -> List<Text> {
+  run = planned.runs.first_where(run => run.filter == filter)
+    else return ["-", "-", "-", "-", "unreachable"]
+  budget = wording.budget(planned.form, filter, run.exposures)
+  [
+    wording.ratio(budget),
+    budget.signal().to_fixed(0),
+    budget.noise().to_fixed(0),
+    wording.peak(planned.form, filter, run.exposures),
+    budget.dominant().title,
+  ]
+}
+
+fn sequence(planned: Request) -> Text {
+  var rows: List<List<Text>> = [["Step", "Start", "Takes", "Action"]], start = 0
+  for index, step in planned.steps() {
+    rows.push([
+      "{index + 1}",
+      clock(start),
+      clock(step.seconds),
+      instruction(planned.form, step.action),
+    ])
+    start += step.seconds
+  }
+
+  rows.push(["", clock(start), "", "Done"])
+  unicode.format_table(rows, [:right, :right, :right])
+}
+
+fn instruction(asked: Form, action: Action) -> Text {
+  match action {
+    :acquire => "Acquire the target and a guide star"
+    :change_filter(filter) => "Change to filter {filter.name}"
+    :expose(run) if asked.pattern is :stare =>
+      "Expose {wording.exposures(run.exposures)} without moving"
+    :expose(run) => {
+      cycles = (run.exposures.count / asked.pattern.points).with_noun("cycle", "cycles")
+      "Expose {wording.exposures(run.exposures)}: {cycles} of the {asked.pattern.name} pattern"
+    }
+  }
+}
+
+fn expenses(planned: Request) -> Text {
+  var rows = List<List<Text>>()
+  for expense in Expense.all {
+    rows.push([expense.title, clock(planned.seconds_on(expense))])
+  }
+
+  rows.push(["Total", clock(planned.total_seconds())])
+  rows.push(["Awarded", clock(planned.awarded_seconds())])
+  unicode.format_table(rows, [:left, :right])
+}

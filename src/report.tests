@@ -1,0 +1,89 @@
+import ./form { Band }
+
+test "a whole request" {
+  var asked = Form { name: "NGC 1300 tail" }
+  asked.bands[4] = Band { target: 22.9, neighbor: 9 }
+  expect text(Request(asked)) == """
+    EXPOSURE REQUEST for NGC 1300 tail
+    Kestrel imager, 2.5 m telescope
+
+    INCOMPLETE: z unreachable. The rest takes 2:29:33 of the 3:00:00 awarded.
+    S/N 20 can't be reached in z, so it's left out.
+      The neighbor overloads the detector even in 1 s, the shortest exposure.
+
+    Seeing   0.70 to 1.10 arcsec
+    Airmass  1.10 to 1.50
+    Sky      dark, with up to 0.00 mag of cloud
+    Readout  slow
+    Pattern  box, in arcsec east and north of the target:
+             (0,0) (10,0) (10,10) (0,10)
+    Caution  Sharper seeing, a lower airmass or more moon may overload pixels.
+
+    Filter  Target  Neighbor  Goal   S/N  Signal e-  Noise e-  Peak  Main noise
+    g        24.10     15.90    20  20.0      14914       745   99%  sky
+    r        23.50     15.20    20  20.1      17703       880   92%  sky
+    i        23.10     14.90    15  15.0      13129       870  100%  sky
+    z        22.90      9.00    20     -          -         -     -  unreachable
+
+    Step    Start    Takes  Action
+       1  0:00:00  0:05:00  Acquire the target and a guide star
+       2  0:05:00  0:00:35  Change to filter g
+       3  0:05:35  0:54:00  Expose 24 × 85 s: 6 cycles of the box pattern
+       4  0:59:35  0:00:35  Change to filter r
+       5  1:00:10  0:52:48  Expose 36 × 38 s: 9 cycles of the box pattern
+       6  1:52:58  0:00:35  Change to filter i
+       7  1:53:33  0:36:00  Expose 24 × 40 s: 6 cycles of the box pattern
+          2:29:33           Done
+
+    Exposure         1:12:48
+    Readout          0:58:48
+    Pattern offsets  0:11:12
+    Filter changes   0:01:45
+    Acquisition      0:05:00
+    Total            2:29:33
+    Awarded          3:00:00
+
+    """
+}
+
+fn read_clock(shown: Str) -> Int {
+  [hours, minutes, seconds] =
+    shown.split(':').filter_map(part => part.to_int()) else panic("that isn't a time")
+  hours * 3600 + minutes * 60 + seconds
+}
+
+// The figures here are copied from the instrument's tables, so that the code shares none of them.
+test "an operator who follows the printed steps starts each on time" (asked: Form) {
+  readout = if asked.readout is :slow { 42 } else { 12 }
+  points = asked.pattern.offsets().size
+  var now = 0
+  for line in text(Request(Form { ..asked, name: "" })).lines() {
+    words = line.words().list()
+    match words[..] {
+      [_, start, _, "Acquire", ..] => {
+        expect read_clock(start) == now
+        now += 300
+      }
+      [_, start, _, "Change", ..] => {
+        expect read_clock(start) == now
+        now += 35
+      }
+      [_, start, _, "Expose", count, "×", length, ..] => {
+        expect read_clock(start) == now
+        var point = 0
+        for _ in 0..(count.to_int() else panic("a count")) {
+          now += (length.to_int() else panic("a length")) + readout
+          next = (point + 1) % points
+          if next != point { now += 8 }
+          point = next
+        }
+
+        expect point == 0
+      }
+      [end, "Done"] | ["Total", end] => expect read_clock(end) == now
+      else => {}
+    }
+  }
+
+  expect now == Request(asked).total_seconds()
+}

@@ -1,0 +1,47 @@
+import ./form { Band }
+
+const unwanted = Band { is_wanted: false, target: 20, neighbor: none }
+const faint = Band { target: 23.5, neighbor: 15.2 }
+const dazzled = Band { target: 23.5, neighbor: 3 }
+
+fn verdict_for(g: Band, r: Band, awarded: form.Hours) -> Text {
+  verdict(Request(Form { awarded, bands: [unwanted, g, r, unwanted, unwanted] }))
+}
+
+fn reason_for(band: Band, pattern: instrument.Pattern = :box) -> Text {
+  asked = Form { pattern, bands: [band; 5] }
+  :unreachable(obstacle) = plan.choose(asked, :r) else panic("it has a plan")
+  reason(asked, :r, obstacle)
+}
+
+test "the verdict compares the total with the award" {
+  expect verdict_for(unwanted, faint, 1)
+    == "FITS: takes 0:58:23 of the 1:00:00 awarded, with 0:01:37 to spare."
+  expect verdict_for(unwanted, faint, 0.5)
+    == "TOO LONG: takes 0:58:23 of the 0:30:00 awarded, which is 0:28:23 over."
+  expect verdict_for(unwanted, unwanted, 1) == "EMPTY: no filter is chosen."
+}
+
+test "an incomplete verdict names the filters, and still accounts for the rest" {
+  expect verdict_for(dazzled, faint, 1)
+    == "INCOMPLETE: g unreachable. The rest takes 0:58:23 of the 1:00:00 awarded."
+  expect verdict_for(dazzled, faint, 0.5)
+    == "INCOMPLETE: g unreachable. The rest is 0:28:23 over the 0:30:00 awarded."
+  expect verdict_for(dazzled, dazzled, 1)
+    == "INCOMPLETE: g, r unreachable. Nothing is left to observe."
+}
+
+test "the brighter star is blamed for an overload" {
+  expect reason_for(dazzled).starts_with("The neighbor overloads the detector")
+  expect reason_for(Band { target: 8, neighbor: each(none, 20) })
+    .starts_with("The target overloads")
+}
+
+test "a goal that's too high is given the limit that it met" {
+  expect reason_for(Band { ..faint, goal: 200 })
+    == "Flat-field errors keep S/N under 200 with the box pattern."
+  expect reason_for(Band { ..faint, goal: 224 }, :dice)
+    == "Flat-field errors keep S/N under 224 with the dice pattern."
+  expect reason_for(Band { target: 28, neighbor: 15.2 })
+    == "The most that can be taken, 996 × 41 s, gives only S/N 1.7."
+}
