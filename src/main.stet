@@ -6,6 +6,7 @@ import io
 import screen_io { ScreenIo }
 import terminal
 import extra/term_ui as ui
+import ./app { App }
 import ./view
 
 // Plans the exposures for a faint target beside a bright neighbor.
@@ -15,9 +16,13 @@ data Options is cli.Cli {}
 const time_to_stop = 5s
 
 // Takes over the terminal, runs the view until it ends, and then puts the terminal back.
-fn run_on_screen() -> ui.Ending {
+fn run_on_screen(edit state: App) -> ui.Ending {
   (ending, received) = terminal.full_screen(time_to_stop, screen => with ScreenIo = screen.io() {
-    ui.run_without_undo((edit provider) => with ui.View = edit provider { view.show() })
+    ui.run(
+      edit state,
+      ui.Options { uses_mouse: false },
+      (edit draft, edit provider) => with ui.View = edit provider { view.show(edit draft) },
+    )
   })
 
   // If a signal stopped the program, it exits by that signal once main has returned.
@@ -27,7 +32,10 @@ fn run_on_screen() -> ui.Ending {
 
 fn main() -> u8 {
   _ = cli.read<Options>("exposure") catch e { return cli.report(e) }
-  ending = run_on_screen() catch e { return io.report(1, "exposure: can't use the terminal: {e}") }
+  var state = App.new()
+  ending = run_on_screen(edit state) catch e {
+    return io.report(1, "exposure: can't use the terminal: {e}")
+  }
 
   match ending {
     :quit => 0

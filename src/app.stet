@@ -1,0 +1,123 @@
+// The state of the interface, and what the astronomer can do to it. This knows nothing of the
+// screen or of which key does what.
+import unicode
+import ./fields { Direction, Field }
+import ./form { Form }
+import ./instrument { Filter }
+
+// The fields in rows, as the cursor moves over them.
+pub const layout: List<List<Field>> = upper_rows + Filter.all.map(filter => filter_row(filter))
+
+const upper_rows: List<List<Field>> = [
+  [:name, :seeing_from, :seeing_to],
+  [:awarded, :airmass_from, :airmass_to],
+  [:pattern, :moon],
+  [:readout, :cloud],
+]
+
+fn filter_row(filter: Filter) -> List<Field> {
+  [:wanted(filter), :target(filter), :neighbor(filter), :goal(filter)]
+}
+
+pub type Move = up | down | left | right | next | previous
+
+pub type App {
+  pub readonly form: Form = Form {},
+  pub readonly field: Field = :target(:r),
+  // What's being typed. It isn't part of the form until it's accepted.
+  pub readonly draft: Text? = none,
+  // Whether the last thing that was tried on this field was refused.
+  pub readonly is_refused: Bool = false,
+}
+
+pub fn App.new(form: Form = Form {}) -> App { App { form } }
+
+// The first thing that's typed replaces the field's value.
+pub fn App.type_text(edit self, text: Str) {
+  if @field.kind() is :choice { return }
+  var typed: Text = @draft else ""
+  for char in text.chars {
+    typed.push_char(if char.is_unsafe_to_print() { ' ' } else { char })
+  }
+
+  @draft = typed
+  @is_refused = false
+}
+
+pub fn App.erase_last(edit self) {
+  if @field.kind() is :choice { return }
+  typed = @draft else @field.value(@form)
+  @draft = unicode.first_graphemes(typed, max(unicode.grapheme_count(typed) - 1, 0))
+  @is_refused = false
+}
+
+// Accepts what's typed. If nothing is, this opens the value for editing, or steps a choice.
+pub fn App.enter(edit self) {
+  if @draft is not none {
+    _ = @accept()
+  } else if @field.kind() is :choice {
+    @nudge(:up)
+  } else {
+    @type_text(@field.value(@form))
+  }
+}
+
+pub fn App.cancel(edit self) {
+  @draft = none
+  @is_refused = false
+}
+
+// Only the name and a neighbor may be blank.
+pub fn App.clear(edit self) {
+  @cancel()
+  @field.enter(edit @form, "") catch _ { @is_refused = true }
+}
+
+pub fn App.nudge(edit self, direction: Direction) {
+  @is_refused = false
+  @field.nudge(edit @form, direction) catch _ { @is_refused = true }
+}
+
+// The cursor stays on a draft that's refused, so that it's never dropped unnoticed.
+pub fn App.move(edit self, move: Move) {
+  if not @accept() { return }
+  @field = beside(@field, move)
+}
+
+// Returns false if there's a draft that the field can't hold.
+fn App.accept(edit self) -> Bool {
+  if @draft is some(typed) {
+    @field.enter(edit @form, typed) catch _ {
+      @is_refused = true
+      return false
+    }
+  }
+
+  @cancel()
+  true
+}
+
+// The arrows stop at the edges. Next and previous go around the whole form.
+fn beside(field: Field, move: Move) -> Field {
+  row = layout.find_where(each => each.has(field)) else panic("every field is in a row")
+  column = layout[row].find(field) else panic("the field is in that row")
+  match move {
+    :up => nearest(row - 1, column)
+    :down => nearest(row + 1, column)
+    :left => nearest(row, column - 1)
+    :right => nearest(row, column + 1)
+    :next => in_reading_order(field, 1)
+    :previous => in_reading_order(field, -1)
+  }
+}
+
+fn nearest(row: Int, column: Int) -> Field {
+  cells = layout[row.clamp(0, layout.size - 1)]
+  cells[column.clamp(0, cells.size - 1)]
+}
+
+fn in_reading_order(field: Field, step: Int) -> Field {
+  order = layout.flat_map(cells => cells)
+  at = order.find(field) else panic("every field is in a row")
+  order[(at + step).floor_mod(order.size)]
+}

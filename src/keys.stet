@@ -1,0 +1,52 @@
+// What each key does on the form.
+import extra/tui { Event }
+import ./app { App }
+
+// Returns false for a key that the form has no use for, which may then be a command.
+pub fn edit_form(edit state: App, event: Event) -> Bool {
+  match event {
+    :key(:up, :plain) => state.move(:up)
+    :key(:down, :plain) => state.move(:down)
+    :key(:left, :plain) => state.move(:left)
+    :key(:right, :plain) => state.move(:right)
+    :key(:tab, :plain) => state.move(:next)
+    :key(:tab, :shift) => state.move(:previous)
+    :key(:enter, :plain) => state.enter()
+    :key(:escape, :plain) => state.cancel()
+    :key(:backspace, :plain) => state.erase_last()
+    :key(:delete, :plain) => state.clear()
+    :key(:char(char), :plain) => return press_char(edit state, char)
+    :paste(text) => state.type_text(text)
+    else => return false
+  }
+
+  true
+}
+
+// Whether letters are text just now, and not commands. A target may well be called "quasar".
+pub fn takes_letters(state: App) -> Bool { state.draft is not none or state.field.kind() is :words }
+
+fn press_char(edit state: App, char: Char) -> Bool {
+  match char {
+    _ if takes_letters(state) => state.type_text("{char}")
+    '0'..='9' | '.' => state.type_text("{char}")
+    '+' | '=' => state.nudge(:up)
+    '-' => state.nudge(:down)
+    ' ' if state.field.kind() is :choice => state.nudge(:up)
+    else => return false
+  }
+
+  true
+}
+
+pub fn help(state: App) -> Str {
+  if state.draft is not none {
+    return "Enter accept  Esc cancel  Tab or arrows accept and move"
+  }
+
+  match state.field.kind() {
+    :words => "Type a name  Enter edit  Delete clear  Arrows move"
+    :number => "Arrows move  0-9 type  +/- adjust"
+    :choice => "Arrows move  Space or +/- change"
+  }
+}
