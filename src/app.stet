@@ -21,9 +21,14 @@ fn filter_row(filter: Filter) -> List<Field> {
 
 pub type Move = up | down | left | right | next | previous
 
+pub type Page = form | request | tables
+
 pub type App {
+  pub page: Page = :form,
   pub readonly form: Form = Form {},
   pub readonly field: Field = :target(:r),
+  // The filter whose row the cursor was last in.
+  pub readonly filter: Filter = :r,
   // What's being typed. It isn't part of the form until it's accepted.
   pub readonly draft: Text? = none,
   // Whether the last thing that was tried on this field was refused.
@@ -82,6 +87,7 @@ pub fn App.nudge(edit self, direction: Direction) {
 pub fn App.move(edit self, move: Move) {
   if not @accept() { return }
   @field = beside(@field, move)
+  if @field.filter() is some(filter) { @filter = filter }
 }
 
 // Returns false if there's a draft that the field can't hold.

@@ -1,25 +1,34 @@
-// Draws the form. It's laid out for 80 columns.
+// Draws the form, with each filter's plan beside what was entered for it.
 import unicode
 import extra/term_ui as ui
 import extra/tui { Run, Style }
 import ./app { App }
 import ./fields { Field }
+import ./form { Form }
 import ./instrument { Filter }
+import ./noise_panel
+import ./plan
+import ./wording
 
 const muted = Style { dim: true }
 
-pub fn show(state: App) {
+// The room that the fields need. The noise panel is shown below them if there's more.
+pub const columns_needed = 80
+pub const rows_needed = 14
+
+pub fn show(state: App, rows: Int) {
   ui.row(() => {
     ui.panel("Kestrel exposure request", width: :fill, padding: (1, 0), () => observation(state))
     ui.panel("Expected sky", width: :fill, padding: (1, 0), () => sky(state))
   })
 
   ui.panel("Filters", padding: (1, 0), () => filters(state))
+  if rows >= rows_needed + noise_panel.height { noise_panel.show(state.form, state.filter) }
 }
 
 fn observation(state: App) {
   asked = state.form
-  readout = "  {asked.readout.seconds} s, {asked.readout.noise} e- of noise"
+  readout = "  {asked.readout.seconds} s, noise {asked.readout.noise} e-"
   points = asked.pattern.points.with_noun("point", "points")
   line([plain("Target  "), cell(state, :name, 28)])
   line([plain("Awarded "), cell(state, :awarded, 9), note(" hours")])
@@ -46,7 +55,7 @@ fn sky(state: App) {
 }
 
 fn filters(state: App) {
-  line([note("   Use  Target  Neighbor Goal")])
+  line([note("   Use  Target  Neighbor Goal  │   Exposures    S/N       Time  Main noise")])
   for filter in Filter.all {
     line([
       Run { text: "{filter.name} ", style: Style { bold: true } },
@@ -54,7 +63,31 @@ fn filters(state: App) {
       cell(state, :target(filter), 8),
       cell(state, :neighbor(filter), 9),
       cell(state, :goal(filter), 7),
+      note("│ "),
+      outcome(state.form, filter),
     ])
+  }
+}
+
+fn outcome(asked: Form, filter: Filter) -> Run {
+  if not asked.band(filter).is_wanted { return plain("") }
+  match plan.choose(asked, filter) {
+    :exposures(taken) => {
+      budget = wording.budget(asked, filter, taken)
+      exposures = unicode.pad_start(wording.exposures(taken), 11)
+      ratio = wording.ratio(budget).pad_start(7)
+      time = wording.clock(plan.duration(asked, taken)).pad_start(11)
+      plain("{exposures}{ratio}{time}  {budget.dominant().title}")
+    }
+    :unreachable(obstacle) => {
+      cause = match obstacle {
+        :too_bright => "overloads the detector"
+        :flat_field => "beyond the flat field"
+        :too_faint(_) => "too faint"
+      }
+
+      Run { text: "UNREACHABLE: {cause}", style: Style { color: :red, bold: true } }
+    }
   }
 }
 

@@ -10,7 +10,7 @@ pub fn text() -> Text {
 fn filter_table() -> Text {
   var rows: List<List<Text>> = [
     ["Filter", "Zero point", "Extinction", "Width", "Dark sky", "Gray sky", "Bright sky"],
-    ["", "mag", "mag/airmass", "of r", "mag/sq\u{2033}", "mag/sq\u{2033}", "mag/sq\u{2033}"],
+    ["", "mag", "mag/airmass", "of r", "mag/as²", "mag/as²", "mag/as²"],
   ]
   for filter in Filter.all {
     optics: List<Text> = [

@@ -1,12 +1,15 @@
 // exposure
 //
-// An observing form for the Kestrel imager.
+// An observing form for the Kestrel imager. The finished request is printed when the form is left,
+// so `exposure > request.txt` keeps it.
 import cli
 import io
 import screen_io { ScreenIo }
 import terminal
 import extra/term_ui as ui
 import ./app { App }
+import ./report
+import ./request { Request }
 import ./view
 
 // Plans the exposures for a faint target beside a bright neighbor.
@@ -33,12 +36,15 @@ fn run_on_screen(edit state: App) -> ui.Ending {
 fn main() -> u8 {
   _ = cli.read<Options>("exposure") catch e { return cli.report(e) }
   var state = App.new()
-  ending = run_on_screen(edit state) catch e {
+  ending = terminal.take_over_output(() => run_on_screen(edit state)) catch e {
     return io.report(1, "exposure: can't use the terminal: {e}")
   }
 
-  match ending {
-    :quit => 0
-    :interrupted => 130  // as a shell reports Ctrl-C
+  if ending is :interrupted { return 130 }  // as a shell reports Ctrl-C
+
+  io.write_stdout(report.text(Request(state.form))) catch e {
+    return io.report(1, "exposure: can't print the request: {e}")
   }
+
+  0
 }

@@ -10,18 +10,19 @@ with Env = FakeEnv.new(),
   Stdout, Console = FakeStdout.new(),
   Terminal = FakeTerminal.new()
 
-test "q quits, and the terminal is put back" {
+test "q prints the request as it stands, and the terminal is put back" {
   // If the q were lost, the program would rightly keep running.
   run_as_written()
+  Stdin.after(1s, "21.25\r")
   Stdin.after(2s, "q")
   expect main() == 0 and Terminal.mode is :normal
-  expect Stdout.out.contains("Kestrel")
+  expect Stdout.out.contains("EXPOSURE REQUEST") and Stdout.out.contains("r        21.25")
 }
 
-test "Ctrl-C isn't a success" {
+test "Ctrl-C isn't a success, and prints no request" {
   run_as_written()
   Stdin.after(1s, "\x03")
-  expect main() == 130
+  expect main() == 130 and not Stdout.out.contains("EXPOSURE REQUEST")
 }
 
 test "the terminal is put back after SIGTERM" {
@@ -29,6 +30,7 @@ test "the terminal is put back after SIGTERM" {
   Signals.after(1s, :term)
   _ = main()
   expect Terminal.mode is :normal and Signals.exit_signal == :term
+  expect not Stdout.out.contains("EXPOSURE REQUEST")
 }
 
 test "it says so if there's no terminal" {

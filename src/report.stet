@@ -47,7 +47,8 @@ fn setup(asked: Form) -> Text {
 fn estimates(planned: Request) -> Text {
   asked = planned.form
   var rows: List<List<Text>> = [
-    ["Filter", "Target", "Neighbor", "Goal", "S/N", "Signal e-", "Noise e-", "Peak", "Main noise"],
+    ["Filter", "Target", "Neighbor", "Goal", "S/N", "Signal", "Noise", "Peak", "Main noise"],
+    ["", "mag", "mag", "", "", "e-", "e-"],
   ]
   for filter in Filter.all.filter(each => asked.band(each).is_wanted) {
     band = asked.band(filter)
@@ -95,7 +96,7 @@ fn instruction(asked: Form, action: Action) -> Text {
     :expose(run) if asked.pattern is :stare =>
       "Expose {wording.exposures(run.exposures)} without moving"
     :expose(run) => {
-      cycles = (run.exposures.count / asked.pattern.points).with_noun("cycle", "cycles")
+      cycles = wording.cycles(asked, run.exposures)
       "Expose {wording.exposures(run.exposures)}: {cycles} of the {asked.pattern.name} pattern"
     }
   }

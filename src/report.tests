@@ -7,7 +7,7 @@ test "a whole request" {
     EXPOSURE REQUEST for NGC 1300 tail
     Kestrel imager, 2.5 m telescope
 
-    INCOMPLETE: z unreachable. The rest takes 2:29:33 of the 3:00:00 awarded.
+    INCOMPLETE: z unreachable. The rest fits: 2:29:33 of 3:00:00.
     S/N 20 can't be reached in z, so it's left out.
       The neighbor overloads the detector even in 1 s, the shortest exposure.
 
@@ -19,11 +19,12 @@ test "a whole request" {
              (0,0) (10,0) (10,10) (0,10)
     Caution  Sharper seeing, a lower airmass or more moon may overload pixels.
 
-    Filter  Target  Neighbor  Goal   S/N  Signal e-  Noise e-  Peak  Main noise
-    g        24.10     15.90    20  20.0      14914       745   99%  sky
-    r        23.50     15.20    20  20.1      17703       880   92%  sky
-    i        23.10     14.90    15  15.0      13129       870  100%  sky
-    z        22.90      9.00    20     -          -         -     -  unreachable
+    Filter  Target  Neighbor  Goal   S/N  Signal  Noise  Peak  Main noise
+               mag       mag                  e-     e-
+    g        24.10     15.90    20  20.0   14914    745   99%  sky
+    r        23.50     15.20    20  20.1   17703    880   92%  sky
+    i        23.10     14.90    15  15.0   13129    870  100%  sky
+    z        22.90      9.00    20     -       -      -     -  unreachable
 
     Step    Start    Takes  Action
        1  0:00:00  0:05:00  Acquire the target and a guide star

@@ -3,19 +3,80 @@ import extra/term_ui as ui
 import extra/tui { Style }
 import ./app { App }
 import ./form_page
+import ./handbook
+import ./instrument
 import ./keys
+import ./report
+import ./request { Request, Verdict }
+import ./wording
+
+const footer_rows = 3
 
 // This runs several times for each key, so the state changes only inside a handler.
 pub fn show(edit state: App) {
-  ui.intercept_keys(event => keys.edit_form(edit state, event))
-  ui.column(height: :fill, () => form_page.show(state))
-  hint(state)
+  match state.page {
+    :form => show_form(edit state)
+    :request => show_text("Request for the operator", report.text(Request(state.form)))
+    :tables => show_text(instrument.title, handbook.text())
+  }
+
   ui.row(gap: 2, () => {
-    ui.label(keys.help(state), style: Style { dim: true }, width: :fit)
+    help = if state.page is :form { keys.help(state) } else { "Arrows scroll" }
+    ui.label(help, style: Style { dim: true }, width: :fit)
     ui.key_help()
   })
 
-  if not keys.takes_letters(state) and ui.is_pressed(:char('q'), help: "quit") { ui.quit() }
+  if state.page is not :form or not keys.takes_letters(state) { commands(edit state) }
+}
+
+fn commands(edit state: App) {
+  if state.page is not :form and ui.is_pressed(:escape, help: "form") { state.page = :form }
+  if state.page is not :request and ui.is_pressed(:char('r'), help: "request") {
+    state.page = :request
+  }
+
+  if state.page is not :tables and ui.is_pressed(:char('t'), help: "tables") {
+    state.page = :tables
+  }
+
+  if ui.is_pressed(:char('q'), help: "print and quit") { ui.quit() }
+}
+
+fn show_text(title: Str, text: Str) {
+  ui.panel(
+    title,
+    height: :fill,
+    padding: (1, 0),
+    () => ui.scroll(title, () => ui.text(text.trim_end())),
+  )
+}
+
+fn show_form(edit state: App) {
+  ui.intercept_keys(event => keys.edit_form(edit state, event))
+  ui.with_size((columns, rows) => {
+    if columns < form_page.columns_needed or rows < form_page.rows_needed {
+      rows_needed = form_page.rows_needed + footer_rows
+      return ui.text("Make the terminal at least {form_page.columns_needed} by {rows_needed}.")
+    }
+
+    form_page.show(state, rows)
+  })
+
+  verdict(Request(state.form))
+  hint(state)
+}
+
+fn verdict(planned: Request) {
+  ui.label(wording.verdict(planned), style: Style {
+    color: color_of(planned.verdict()),
+    bold: true,
+  })
+}
+
+table color_of(outcome: Verdict) -> tui.Color {
+  :fits               => :green
+  :empty or :too_long => :yellow
+  :incomplete         => :red
 }
 
 fn hint(state: App) {

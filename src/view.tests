@@ -83,3 +83,108 @@ test "Tab reaches every field, and each has its value and its whole hint on the 
     expect screen.selection().contains(field.value(screen.state.form))
   }
 }
+
+test "the whole form" {
+  expect after("").frame.text().trim_end() == """
+    ╭ Kestrel exposure request ────────────╮╭ Expected sky ────────────────────────╮
+    │ Target   none                        ││ Seeing   0.70   to  1.10   arcsec    │
+    │ Awarded  3.00     hours              ││ Airmass  1.10   to  1.50             │
+    │ Pattern  box      4 points           ││ Moon     dark                        │
+    │ Readout  slow     42 s, noise 4 e-   ││ Cloud    0.00   mag at most          │
+    ╰──────────────────────────────────────╯╰──────────────────────────────────────╯
+    ╭ Filters ─────────────────────────────────────────────────────────────────────╮
+    │    Use  Target  Neighbor Goal  │   Exposures    S/N       Time  Main noise   │
+    │ u  no   24.80   17.30    5     │                                             │
+    │ g  yes  24.10   15.90    20    │   24 × 85 s   20.0    0:54:00  sky          │
+    │ r  yes  23.50   15.20    20    │   36 × 38 s   20.1    0:52:48  sky          │
+    │ i  yes  23.10   14.90    15    │   24 × 40 s   15.0    0:36:00  sky          │
+    │ z  no   22.90   14.80    10    │                                             │
+    ╰──────────────────────────────────────────────────────────────────────────────╯
+    ╭ Noise in r, by share of the variance ────────────────────────────────────────╮
+    │ target       ····················   2%   Signal      17703 e-                │
+    │ sky          ██████████████████··  89%   Noise       880 e-                  │
+    │ dark current ····················   0%   Peak pixel  92% of the limit        │
+    │ readout      █···················   7%   Safe up to  41 s                    │
+    │ flat field   ····················   1%   Pattern     9 cycles                │
+    ╰──────────────────────────────────────────────────────────────────────────────╯
+    FITS: takes 2:29:33 of the 3:00:00 awarded, with 0:30:27 to spare.
+    The target in r: 8 to 30 mag, to two places.
+    Arrows move  0-9 type  +/- adjust  r request  t tables  q print and quit
+    """
+}
+
+test "the plan follows each change" {
+  expect after(right + delete).shows("4 × 317 s")
+  expect after("25\r").shows("TOO LONG")
+}
+
+test "an unreachable goal is reported in its row, in the panel and in the verdict" {
+  screen = after("{right}9\r")
+  expect screen.shows("UNREACHABLE: overloads the detector")
+  expect screen.shows("S/N 20 can't be reached in r.") and screen.shows("The neighbor overloads")
+  expect screen.shows("INCOMPLETE: r unreachable.")
+  expect after("30\r").shows("UNREACHABLE: too faint") and after("30\r").shows("would be sky")
+  expect after("{right}{right}500\r").shows("UNREACHABLE: beyond the flat field")
+}
+
+test "the noise panel follows the cursor, and stays when that leaves the filters" {
+  expect after(down).shows("Noise in i")
+  expect after(to_name).shows("Filter u isn't in the request")
+}
+
+test "a short screen drops the noise panel, and a tiny one asks for room" {
+  short = after("", (80, 17))
+  expect short.shows("36 × 38 s") and short.shows("FITS") and not short.shows("Noise in")
+  expect after("", each((80, 16), (79, 24))).shows("at least 80 by 17")
+}
+
+test "any form can be drawn at any size" (asked: Form, columns: u8, rows: u8) {
+  _ = after("", (Int(columns), Int(rows)), asked)
+}
+
+test "nothing is cut off at the standard size" (asked: Form) {
+  expect not after("", asked: Form { ..asked, name: "" }).shows("…")
+}
+
+test "the request has a page, which scrolls to its end" {
+  expect after("r").shows("EXPOSURE REQUEST for an unnamed target")
+  expect not after("r").shows("Total") and after("r" + down.repeat(30)).shows("Total")
+}
+
+test "an unreachable filter's row isn't wrapped on the request's page" {
+  expect after("{right}9\rr").shows("-  unreachable")
+}
+
+test "the instrument's tables fit on a standard screen" {
+  screen = after("t")
+  expect screen.shows("90,000 e-") and screen.shows("8 s after each exposure, except in a stare")
+}
+
+test "other pages don't edit the form, and Esc goes back to it" {
+  expect after("r12\r+t{delete}{down}{escape}").frame.text() == after("").frame.text()
+}
+
+test "any run of keys leaves a request that can be shown" (choices: List<u8>) {
+  presses: List<Text> = [
+    up,
+    down,
+    left,
+    right,
+    "\t",
+    "\r",
+    escape,
+    backspace,
+    delete,
+    " ",
+    "+",
+    "-",
+    ".",
+    "1",
+    "25",
+    "r",
+    "t",
+    "é",
+  ]
+  typed = choices.map(choice => presses[choice % presses.size]).join("")
+  expect report.text(Request(after(typed).state.form)).starts_with("EXPOSURE REQUEST")
+}

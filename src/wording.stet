@@ -18,6 +18,10 @@ expect clock(0) == "0:00:00" and clock(3599) == "0:59:59" and clock(360_061) == 
 
 pub fn exposures(taken: Exposures) -> Text { "{taken.count} × {taken.seconds} s" }
 
+pub fn cycles(form: Form, taken: Exposures) -> Text {
+  (taken.count / form.pattern.points).with_noun("cycle", "cycles")
+}
+
 pub fn budget(form: Form, filter: Filter, taken: Exposures) -> Budget {
   Budget { aperture: Aperture(form, filter), pattern: form.pattern, exposures: taken }
 }
@@ -34,7 +38,7 @@ pub fn peak(form: Form, filter: Filter, taken: Exposures) -> Text {
   "{(electrons * 100).ceil_div(instrument.pixel_limit)}%"
 }
 
-// One line that compares the request with the award.
+// One line of at most 80 columns that compares the request with the award.
 pub fn verdict(planned: Request) -> Text {
   total = planned.total_seconds()
   awarded = planned.awarded_seconds()
@@ -48,9 +52,9 @@ pub fn verdict(planned: Request) -> Text {
       rest = if planned.runs.is_empty() {
         "Nothing is left to observe."
       } else if total > awarded {
-        "The rest is {clock(total - awarded)} over the {clock(awarded)} awarded."
+        "The rest is {clock(total - awarded)} over the award."
       } else {
-        "The rest takes {usage}."
+        "The rest fits: {clock(total)} of {clock(awarded)}."
       }
 
       "INCOMPLETE: {names} unreachable. {rest}"

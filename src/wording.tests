@@ -24,9 +24,9 @@ test "the verdict compares the total with the award" {
 
 test "an incomplete verdict names the filters, and still accounts for the rest" {
   expect verdict_for(dazzled, faint, 1)
-    == "INCOMPLETE: g unreachable. The rest takes 0:58:23 of the 1:00:00 awarded."
+    == "INCOMPLETE: g unreachable. The rest fits: 0:58:23 of 1:00:00."
   expect verdict_for(dazzled, faint, 0.5)
-    == "INCOMPLETE: g unreachable. The rest is 0:28:23 over the 0:30:00 awarded."
+    == "INCOMPLETE: g unreachable. The rest is 0:28:23 over the award."
   expect verdict_for(dazzled, dazzled, 1)
     == "INCOMPLETE: g, r unreachable. Nothing is left to observe."
 }
@@ -44,4 +44,12 @@ test "a goal that's too high is given the limit that it met" {
     == "Flat-field errors keep S/N under 224 with the dice pattern."
   expect reason_for(Band { target: 28, neighbor: 15.2 })
     == "The most that can be taken, 996 × 41 s, gives only S/N 1.7."
+}
+
+test "the longest verdicts fit on a line" {
+  slow = Band { target: 28.6, neighbor: none, goal: 4 }
+  others = each(slow, dazzled)
+  asked = Form { awarded: each(0, 100, 1000), bands: [others, others, slow, others, others] }
+  expect Request(asked).total_seconds() > 100 * 3600
+  expect verdict(Request(asked)).size <= 80
 }

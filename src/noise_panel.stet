@@ -1,0 +1,76 @@
+// Draws where one filter's noise comes from, or why its goal can't be reached.
+import extra/term_ui as ui
+import extra/tui { Run, Style }
+import ./form { Form }
+import ./instrument { Filter }
+import ./noise { Budget, Exposures, Source }
+import ./plan { Obstacle }
+import ./saturation
+import ./wording
+
+// One row for each source, and the border.
+pub const height = 7
+
+const bar_width = 20
+
+pub fn show(asked: Form, filter: Filter) {
+  ui.panel(
+    "Noise in {filter.name}, by share of the variance",
+    height: :fixed(height),
+    padding: (1, 0),
+    () => {
+      if not asked.band(filter).is_wanted {
+        return ui.text("Filter {filter.name} isn't in the request. Set Use to yes to plan it.")
+      }
+
+      match plan.choose(asked, filter) {
+        :exposures(taken) => breakdown(asked, filter, taken)
+        :unreachable(obstacle) => explanation(asked, filter, obstacle)
+      }
+    },
+  )
+}
+
+fn breakdown(asked: Form, filter: Filter, taken: Exposures) {
+  budget = wording.budget(asked, filter, taken)
+  safe = saturation.safe_seconds(filter, asked.band(filter), asked.sky)
+  ui.row(gap: 3, () => {
+    ui.column(() => {
+      for source in Source.all { bar(budget, source) }
+    })
+
+    ui.column(() => {
+      ui.label("Signal      {budget.signal().to_fixed(0)} e-")
+      ui.label("Noise       {budget.noise().to_fixed(0)} e-")
+      ui.label("Peak pixel  {wording.peak(asked, filter, taken)} of the limit")
+      ui.label("Safe up to  {min(safe, instrument.longest_exposure)} s")
+      ui.label("Pattern     {wording.cycles(asked, taken)}")
+    })
+  })
+}
+
+fn bar(budget: Budget, source: Source) {
+  share = budget.share(source)
+  filled = (share * F64(bar_width)).round().to_int(0, bar_width) else panic("a share is at most 1")
+  style = if source == budget.dominant() { Style { color: :yellow, bold: true } } else { Style {} }
+  runs: List<Run> = [
+    Run { text: source.title.pad_end(13) + "█".repeat(filled), style },
+    Run { text: "·".repeat(bar_width - filled), style: Style { dim: true } },
+    Run { text: "{(share * 100.0).to_fixed(0)}%".pad_start(5), style },
+  ]
+  ui.styled_text(runs, wraps: false)
+}
+
+fn explanation(asked: Form, filter: Filter, obstacle: Obstacle) {
+  headline = "S/N {asked.band(filter).goal} can't be reached in {filter.name}."
+  ui.label(headline, style: Style { color: :red, bold: true })
+  ui.text(wording.reason(asked, filter, obstacle))
+  ui.text(match obstacle {
+    :too_bright => "Try another filter, or wait for softer seeing."
+    :flat_field => "Try a lower goal, or a pattern with more points."
+    :too_faint(most) => {
+      source = wording.budget(asked, filter, most).dominant()
+      "The main noise would be {source.title}. Try a lower goal, or a better sky."
+    }
+  })
+}
