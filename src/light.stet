@@ -41,7 +41,17 @@ pub fn star_at_most(filter: Filter, star: Magnitude, airmass: Airmass, cloud: Cl
 
 // The least light that a star can give through this much air and cloud.
 pub fn star_at_least(filter: Filter, star: Magnitude, airmass: Airmass, cloud: Cloud) -> Rate {
+  claim result >= 100
+  claim if star >= 8 { result <= 30_000_000_000_000 }
+
   extinction = Hundredths.units((filter.extinction.units * airmass.units).ceil_div(100))
+
+  // The highest zero point, g's, is 18.6 magnitudes from the brightest target.
+  prove every step in 0..=zero_point_step + 1860 { rates[step] <= 30_000_000_000_000 }
+  prove if star >= 8 {
+    (filter.zero_point - (star + extinction + cloud)).units <= 1860
+  }
+
   rate(filter, star + extinction + cloud)
 }
 

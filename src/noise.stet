@@ -71,20 +71,22 @@ pub fn Aperture.fewest_exposures(self, pattern: Pattern, seconds: Seconds, goal:
     reaches(self, pattern, seconds, count, goal) == (result is some(fewest) and count >= fewest)
   }
 
-  // Dividing `reaches` by the count leaves `count * gain >= need`.
+  // Dividing `reaches` by the count leaves `count * signal * signal * margin >= need`.
   ceiling = squared_ceiling(pattern)
+  margin = ceiling - goal * goal
   signal = i128(@target * seconds)
   variance = i128((@target + @sky + @dark) * seconds + @readout)
-  gain = signal * signal * (ceiling - goal * goal)
   need = variance * per_electron * ceiling * (goal * goal)
   prove need > 0
   prove every count: Count {
-    reaches(self, pattern, seconds, count, goal) == (count * gain >= need)
+    reaches(self, pattern, seconds, count, goal) == (count * (signal * signal * margin) >= need)
   } by {
     divide_by_count(count, signal, variance, ceiling, goal)
   }
 
-  if gain <= 0 { return none }
+  // This comes before the product, which a large negative margin could overflow.
+  if margin <= 0 { return none }
+  gain = signal * signal * margin
   least = (need + gain - 1) / gain
   prove least >= 1 and every count: Count { (count * gain >= need) == (count >= least) }
   Count.of(least)

@@ -77,3 +77,8 @@ test "the ratio that's shown agrees with the exact count" (
     expect ratio < F64(goal) * (1.0 + 1e-12)
   }
 }
+
+test "the brightest target with the highest goal doesn't overflow" {
+  aperture = Aperture(form_with(8, Sky { airmass_from: 1, airmass_to: 1 }), :g)
+  expect aperture.fewest_exposures(:stare, 900, 1000) is none
+}

@@ -43,6 +43,7 @@ pub table Expense | title: Str {
 pub type Verdict = empty | incomplete | too_long | fits
 
 pub fn Request.new(form: Form) -> Request {
+  claim never panics
   claim identical(result.form, form)
   claim every run in result.runs { plan.choose(form, run.filter) == :exposures(run.exposures) }
   claim every refusal in result.refusals {
