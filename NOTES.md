@@ -17,3 +17,22 @@
 5. If no plan can give that quality, I'm told so plainly, and never when one could.
 6. No plan takes longer than it has to.
 7. I'm never told that a request fits my award when it's too long or lacks a filter.
+
+## Other rules
+- Seeing and airmass are ranges, whose ends may be entered in either order. Seeing is the width of
+  a star's image in r as it reaches the detector, so airmass doesn't widen it further.
+- The detector's limit is judged with no cloud, whatever is entered, since cloud may clear.
+- The sky's brightness depends only on the filter and the moon.
+- Stars are Gaussians, and the target is measured in a circle with a radius of one image width.
+- Extinction is rounded to 0.01 mag and the circle to whole pixels, each to the safe side, so a plan
+  may be a little longer than exact physics would need.
+- A goal is unreachable if 1 s overloads the detector, if the flat field's error alone forbids it,
+  or if 999 exposures, the sequencer's most for a filter, can't reach it.
+- Filters run in the order u, g, r, i, z, and each has one exposure length. Of two plans that take
+  the same time, the one with longer exposures is chosen.
+- Overheads never overlap. The first filter costs a change, and the last exposure of a pattern
+  costs an offset back to its first point. A request with no exposures has no acquisition.
+- A number that's out of range or has too many places is refused, and never rounded.
+- S/N is shown rounded down, and the peak pixel rounded up.
+- Nothing is saved between runs. `q` exits with 0 whatever the verdict, which heads the request.
+- Below 24 rows the noise panel is dropped, and below 80 by 17 the form asks for more room.
