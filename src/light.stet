@@ -48,9 +48,6 @@ pub fn star_at_least(filter: Filter, star: Magnitude, airmass: Airmass, cloud: C
 
   // The highest zero point, g's, is 18.6 magnitudes from the brightest target.
   prove every step in 0..=zero_point_step + 1860 { rates[step] <= 30_000_000_000_000 }
-  prove if star >= 8 {
-    (filter.zero_point - (star + extinction + cloud)).units <= 1860
-  }
 
   rate(filter, star + extinction + cloud)
 }

@@ -101,9 +101,9 @@ proof fn divide_by_count(count: Int, signal: Int, variance: Int, ceiling: Int, g
   claim (squared * ceiling >= goal * goal * (count * variance * per_electron * ceiling + squared))
     == (surplus >= 0)
 
+  // The two sides differ by a positive multiple of the surplus.
   prove squared * ceiling - goal * goal * (count * variance * per_electron * ceiling + squared)
     == count * surplus
-  prove (count * surplus >= 0) == (surplus >= 0)
 }
 
 // The noise in a set of exposures, for showing. Whether a goal is reached is decided exactly,

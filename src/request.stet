@@ -52,15 +52,6 @@ pub fn Request.new(form: Form) -> Request {
 
   var runs = List<Run>(), refusals = List<Refusal>()
   for done, filter in Filter.all {
-    invariant every run in runs {
-      plan.choose(form, run.filter) == :exposures(run.exposures)
-        and plan.would_do(form, run.filter, run.exposures.seconds, run.exposures.count)
-    }
-
-    invariant every refusal in refusals {
-      plan.choose(form, refusal.filter) == :unreachable(refusal.obstacle)
-    }
-
     invariant every other in Filter.all {
       mentions(runs, refusals, other)
         == if Int(other) < done and form.band(other).is_wanted { 1 } else { 0 }

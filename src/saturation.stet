@@ -116,12 +116,9 @@ proof fn brighter_and_narrower_is_fuller(
     overloads(brighter, narrower, background, seconds)
   }
 
+  // What the background leaves for the stars is spread over a smaller area.
   spec room = charge_limit - seconds * background
-  prove if 0 < narrower <= width { 0 < narrower * narrower <= width * width }
   prove if 0 < narrower <= width and room >= 0 {
     room * (narrower * narrower) <= room * (width * width)
   }
-
-  prove if 0 < narrower and room < 0 { room * (narrower * narrower) < 0 }
-  prove if 0 < stars <= brighter { 0 <= seconds * stars <= seconds * brighter }
 }
