@@ -1,4 +1,7 @@
-import ./form { Band }
+import ./form { Band, Sky }
+import ./instrument { Pattern }
+import ./plan
+import ./samples { Sample }
 
 test "a whole request" {
   var asked = Form { name: "NGC 1300 tail" }
@@ -45,6 +48,104 @@ test "a whole request" {
     Awarded          3:00:00
 
     """
+}
+
+test "a request with no filters has a setup, and no steps" {
+  asked = Form {
+    pattern: :pair,
+    readout: :fast,
+    sky: Sky {
+      seeing_from: 1.4,
+      seeing_to: 0.6,
+      airmass_from: 2,
+      airmass_to: 1.2,
+      cloud: 0.25,
+      moon: :bright,
+    },
+    bands: [Band { is_wanted: false, target: 20, neighbor: none }; 5],
+  }
+
+  expect text(Request(asked)) == """
+    EXPOSURE REQUEST for an unnamed target
+    Kestrel imager, 2.5 m telescope
+
+    EMPTY: no filter is chosen.
+
+    Seeing   0.60 to 1.40 arcsec
+    Airmass  1.20 to 2.00
+    Sky      bright, with up to 0.25 mag of cloud
+    Readout  fast
+    Pattern  pair, in arcsec east and north of the target:
+             (0,0) (10,10)
+    Caution  Sharper seeing, a lower airmass or more moon may overload pixels.
+
+    """
+}
+
+// The lines of the printed request, with one space between words.
+fn printed(planned: Request) -> List<Text> {
+  text(planned).lines().map(line => line.words().list().join(" "))
+}
+
+table printed_offsets(pattern: Pattern) -> Str {
+  :stare => "(0,0)"
+  :pair  => "(0,0) (10,10)"
+  :box   => "(0,0) (10,0) (10,10) (0,10)"
+  :dice  => "(0,0) (10,10) (-10,10) (-10,-10) (10,-10)"
+  :grid  => "(0,0) (8,0) (8,8) (0,8) (-8,8) (-8,0) (-8,-8) (0,-8) (8,-8)"
+}
+
+test "the setup is the one that was planned for, with each range from low to high" (
+  sample: Sample,
+) {
+  asked = sample.form()
+  sky = asked.sky
+  seeing = [sky.seeing_from, sky.seeing_to].sorted()
+  airmass = [sky.airmass_from, sky.airmass_to].sorted()
+  lines = printed(Request(asked))
+  first = lines.find_where(line => line.starts_with("Seeing")) else panic("there's no setup")
+  expect lines[first..first + 6].join("\n") == """
+    Seeing {seeing[0]} to {seeing[1]} arcsec
+    Airmass {airmass[0]} to {airmass[1]}
+    Sky {sky.moon.name}, with up to {sky.cloud} mag of cloud
+    Readout {asked.readout.name}
+    Pattern {asked.pattern.name}, in arcsec east and north of the target:
+    {printed_offsets(asked.pattern)}
+    """
+}
+
+test "each wanted filter has a row, with what was entered and what its plan gives" (
+  sample: Sample,
+) {
+  asked = sample.form()
+  lines = printed(Request(asked))
+  for filter in Filter.all {
+    band = asked.band(filter)
+    rows = lines.filter(line => line.starts_with("{filter.name} "))
+    warning = lines.find_where(line => line.contains("reached in {filter.name},"))
+    if not band.is_wanted {
+      expect rows.is_empty() and warning is none
+      continue
+    }
+
+    neighbor = band.neighbor.map(star => "{star}") else "none"
+    entered = "{filter.name} {band.target} {neighbor} {band.goal}"
+    match plan.choose(asked, filter) {
+      :exposures(taken) => {
+        budget = wording.budget(asked, filter, taken)
+        figures =
+          "{wording.ratio(budget)} {budget.signal().to_fixed(0)} {budget.noise().to_fixed(0)}"
+        peak = wording.peak(asked, filter, taken)
+        expect rows == ["{entered} {figures} {peak} {budget.dominant().title}"] and warning is none
+      }
+      :unreachable(obstacle) => {
+        at = warning else panic("an unreachable filter isn't reported")
+        expect rows == ["{entered} - - - - unreachable"]
+        expect lines[at] == "S/N {band.goal} can't be reached in {filter.name}, so it's left out."
+        expect lines[at + 1] == wording.reason(asked, filter, obstacle)
+      }
+    }
+  }
 }
 
 fn read_clock(shown: Str) -> Int {

@@ -1,0 +1,61 @@
+// Forms for the generated tests of other modules.
+import random
+import ./form { Band, Form, Sky }
+import ./instrument { Hundredths, Moon, Pattern, Readout }
+import ./request { Request, Verdict }
+
+// A generated Form leans toward the ends of its ranges. A typical one is what an astronomer might
+// enter, so most of its filters have plans, of many lengths and counts.
+pub type Sample = extreme(Form) | typical(seed: u32)
+
+pub fn Sample.form(self) -> Form {
+  match self {
+    // A generated name may hold line breaks, which can't be typed or pasted.
+    :extreme(asked) => Form { ..asked, name: "" }
+    :typical(seed) => typical_form(seed)
+  }
+}
+
+fn typical_form(seed: u32) -> Form {
+  var rng = random.new(seed)
+  var asked = Form {
+    awarded: between(edit rng, 0, 8),
+    pattern: Pattern.all[rng.below(Pattern.all.size)],
+    readout: Readout.all[rng.below(Readout.all.size)],
+    sky: Sky {
+      seeing_from: between(edit rng, 0.4, 1.6),
+      seeing_to: between(edit rng, 0.4, 1.6),
+      airmass_from: between(edit rng, 1, 2),
+      airmass_to: between(edit rng, 1, 2),
+      cloud: between(edit rng, 0, 0.5),
+      moon: Moon.all[rng.below(Moon.all.size)],
+    },
+  }
+
+  for edit band in asked.bands {
+    band = Band {
+      is_wanted: rng.chance(0.5),
+      target: between(edit rng, 17, 24),
+      neighbor: if rng.chance(0.7) { between(edit rng, 10, 20) } else { none },
+      goal: rng.between(1, if rng.chance(0.2) { 200 } else { 30 }),
+    }
+  }
+
+  asked
+}
+
+fn between(edit rng: random.Rng, low: Hundredths, high: Hundredths) -> Hundredths {
+  Hundredths.units(rng.between(low.units, high.units))
+}
+
+test "typical forms meet every verdict and obstacle, and take several cycles of every pattern" {
+  requests = List.filled_by(200, seed => Request(typical_form(u32(seed))))
+  obstacles = requests.flat_map(planned => planned.refusals.map(refusal => refusal.obstacle))
+  expect Verdict.all.all(verdict => requests.any(planned => planned.verdict() == verdict))
+  expect obstacles.has(:too_bright) and obstacles.has(:flat_field)
+  expect obstacles.any(obstacle => obstacle is :too_faint(_))
+  for pattern in Pattern.all {
+    runs = requests.filter(planned => planned.form.pattern == pattern).flat_map(each => each.runs)
+    expect runs.any(run => run.exposures.count > pattern.points)
+  }
+}
