@@ -1,6 +1,8 @@
 import ./form { Band, Sky }
 import ./instrument { Pattern }
+import ./noise { Exposures }
 import ./plan
+import ./request { Run }
 import ./samples { Sample }
 
 test "a whole request" {
@@ -148,44 +150,86 @@ test "each wanted filter has a row, with what was entered and what its plan give
   }
 }
 
+fn read_number(shown: Str) -> Int { shown.to_int() else panic("that isn't a number") }
+
 fn read_clock(shown: Str) -> Int {
   [hours, minutes, seconds] =
     shown.split(':').filter_map(part => part.to_int()) else panic("that isn't a time")
   hours * 3600 + minutes * 60 + seconds
 }
 
-// The figures here are copied from the instrument's tables, so that the code shares none of them.
-test "an operator who follows the printed steps starts each on time" (asked: Form) {
-  readout = if asked.readout is :slow { 42 } else { 12 }
-  points = asked.pattern.offsets().size
-  var now = 0
-  for line in text(Request(Form { ..asked, name: "" })).lines() {
-    words = line.words().list()
-    match words[..] {
-      [_, start, _, "Acquire", ..] => {
-        expect read_clock(start) == now
-        now += 300
-      }
-      [_, start, _, "Change", ..] => {
-        expect read_clock(start) == now
-        now += 35
-      }
-      [_, start, _, "Expose", count, "×", length, ..] => {
-        expect read_clock(start) == now
-        var point = 0
-        for _ in 0..(count.to_int() else panic("a count")) {
-          now += (length.to_int() else panic("a length")) + readout
-          next = (point + 1) % points
-          if next != point { now += 8 }
-          point = next
-        }
+// An operator who does just what the printed steps say. The figures here are copied from the
+// instrument's tables, so that the code shares none of them.
+type Operator {
+  readout_seconds: Int,
+  points: Int,
+  // The filter that's in the beam.
+  filter: Filter? = none,
+  taken: List<Run> = [],
+  // The seconds spent, under the titles that the request gives them.
+  spent: Map<Text, Int> = Map(),
+}
 
-        expect point == 0
-      }
-      [end, "Done"] | ["Total", end] => expect read_clock(end) == now
-      else => {}
+fn Operator.now(self) -> Int { @spent.values().sum() }
+fn Operator.spend(edit self, title: Str, seconds: Int) { @spent.get_or_insert(title, 0) += seconds }
+
+fn Operator.follow(edit self, action: [Str], pattern: Pattern) {
+  match action {
+    ["Acquire", ..] => @spend("Acquisition", 300)
+    ["Change", "to", "filter", name] => {
+      @filter = Filter.from_name(name)
+      @spend("Filter changes", 35)
     }
+    ["Expose", count, "×", length, "s", "without", "moving"] => {
+      expect @points == 1
+      @expose(read_number(count), read_number(length))
+    }
+    ["Expose", count, "×", length, "s:", cycles, noun, "of", "the", name, "pattern"] => {
+      expect name == pattern.name and noun == if cycles == "1" { "cycle" } else { "cycles" }
+      expect read_number(cycles) * @points == read_number(count)
+      @expose(read_number(count), read_number(length))
+    }
+    else => panic("the operator doesn't know this step")
+  }
+}
+
+fn Operator.expose(edit self, count: Int, seconds: Int) {
+  var point = 0
+  for _ in 0..count {
+    @spend("Exposure", seconds)
+    @spend("Readout", @readout_seconds)
+    next = (point + 1) % @points
+    @spend("Pattern offsets", if next == point { 0 } else { 8 })
+    point = next
   }
 
-  expect now == Request(asked).total_seconds()
+  expect point == 0
+  filter = @filter else panic("no filter was changed to")
+  @taken.push(Run { filter, exposures: Exposures { seconds, count } })
+}
+
+test "an operator who follows the printed steps takes what was planned, on time" (sample: Sample) {
+  asked = sample.form()
+  planned = Request(asked)
+  lines = printed(planned)
+  var operator = Operator {
+    readout_seconds: if asked.readout is :slow { 42 } else { 12 },
+    points: printed_offsets(asked.pattern).words().count(),
+  }
+
+  steps = lines.filter(line => line.words().first()?.to_int() is not none)
+  for index, line in steps {
+    words = line.words().list()
+    start = operator.now()
+    operator.follow(words[3..], asked.pattern)
+    expect read_number(words[0]) == index + 1
+    expect read_clock(words[1]) == start and read_clock(words[2]) == operator.now() - start
+  }
+
+  expect operator.taken == planned.runs and operator.now() == planned.total_seconds()
+  if steps.is_empty() { return }
+
+  expect lines.has("{clock(operator.now())} Done") and lines.has("Total {clock(operator.now())}")
+  expect lines.has("Awarded {clock(asked.awarded.units * 3600 / 100)}")
+  for title, seconds in operator.spent { expect lines.has("{title} {clock(seconds)}") }
 }
