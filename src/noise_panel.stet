@@ -5,7 +5,6 @@ import ./form { Form }
 import ./instrument { Filter }
 import ./noise { Budget, Exposures, Source }
 import ./plan { Obstacle }
-import ./saturation
 import ./wording
 
 // One row for each source, and the border.
@@ -33,7 +32,6 @@ pub fn show(asked: Form, filter: Filter) {
 
 fn breakdown(asked: Form, filter: Filter, taken: Exposures) {
   budget = wording.budget(asked, filter, taken)
-  safe = saturation.safe_seconds(filter, asked.band(filter), asked.sky)
   ui.row(gap: 3, () => {
     ui.column(() => {
       for source in Source.all { bar(budget, source) }
@@ -43,7 +41,7 @@ fn breakdown(asked: Form, filter: Filter, taken: Exposures) {
       ui.label("Signal      {budget.signal().to_fixed(0)} e-")
       ui.label("Noise       {budget.noise().to_fixed(0)} e-")
       ui.label("Peak pixel  {wording.peak(asked, filter, taken)} of the limit")
-      ui.label("Safe up to  {min(safe, instrument.longest_exposure)} s")
+      ui.label("Safe up to  {plan.longest_allowed(asked, filter)} s")
       ui.label("Pattern     {wording.cycles(asked, taken)}")
     })
   })

@@ -31,6 +31,16 @@ pub fn offset_seconds(pattern: Pattern) -> Int {
   if pattern.points > 1 { instrument.offset_seconds } else { 0 }
 }
 
+// The longest exposure that both the detector and the shutter allow, or 0 if there's none.
+pub fn longest_allowed(form: Form, filter: Filter) -> Size {
+  claim result <= instrument.longest_exposure
+  claim every seconds: Seconds {
+    saturation.is_safe(filter, form.band(filter), form.sky, seconds) == (seconds <= result)
+  }
+
+  min(saturation.safe_seconds(filter, form.band(filter), form.sky), instrument.longest_exposure)
+}
+
 pub fn choose(form: Form, filter: Filter) -> Plan {
   claim if result is :exposures(chosen) { would_do(form, filter, chosen.seconds, chosen.count) }
 
@@ -43,10 +53,9 @@ pub fn choose(form: Form, filter: Filter) -> Plan {
   }
 
   band = form.band(filter)
-  safe = saturation.safe_seconds(filter, band, form.sky)
-  if safe == 0 { return :unreachable(:too_bright) }
+  longest = longest_allowed(form, filter)
+  if longest == 0 { return :unreachable(:too_bright) }
 
-  longest = min(safe, instrument.longest_exposure)
   if quickest(form, Aperture(form, filter), band.goal, longest) is some(found) {
     return :exposures(found)
   }

@@ -1,5 +1,10 @@
 // A Session runs the view with no terminal.
 import ./form { Form }
+import ./instrument { Filter }
+import ./noise { Source }
+import ./plan
+import ./samples { Sample }
+import ./saturation
 
 const up = "\x1b[A"
 const down = "\x1b[B"
@@ -23,6 +28,12 @@ fn after(typed: Str, size: (Int, Int) = (80, 24), asked: Form = Form {}) -> Scre
 }
 
 fn Screen.shows(self, text: Str) -> Bool { @frame.text().contains(text) }
+
+// Whether a line has just these words, in this order, between its borders.
+fn Screen.has_line(self, text: Str) -> Bool {
+  @frame.text().replace("│", " ").lines().any(line => line.words().list() == text.words().list())
+}
+
 fn Screen.selection(self) -> Text { ui.highlighted_text(@frame).trim() }
 
 test "typing replaces a value once it's accepted" {
@@ -116,6 +127,85 @@ test "the whole form" {
 test "the plan follows each change" {
   expect after(right + delete).shows("4 × 317 s")
   expect after("25\r").shows("TOO LONG")
+}
+
+test "what's shown as safe stops at the shutter's limit" {
+  // With no neighbor, the detector would take hours of this.
+  expect after(right + delete).shows("Safe up to  900 s")
+}
+
+test "the screen shows what was entered, each filter's plan and the verdict" (sample: Sample) {
+  asked = sample.form()
+  sky = asked.sky
+  screen = after("", asked: asked)
+  points = asked.pattern.offsets().size.with_noun("point", "points")
+  readout = if asked.readout is :slow { "slow 42 s, noise 4 e-" } else { "fast 12 s, noise 9 e-" }
+  expect screen.has_line("Target none Seeing {sky.seeing_from} to {sky.seeing_to} arcsec")
+  expect screen.has_line(
+    "Awarded {asked.awarded} hours Airmass {sky.airmass_from} to {sky.airmass_to}"
+  )
+  expect screen.has_line("Pattern {asked.pattern.name} {points} Moon {sky.moon.name}")
+  expect screen.has_line("Readout {readout} Cloud {sky.cloud} mag at most")
+  expect screen.has_line(wording.verdict(Request(asked)))
+  for filter in Filter.all {
+    band = asked.band(filter)
+    neighbor = band.neighbor.map(star => "{star}") else "none"
+    entered = "{band.target} {neighbor} {band.goal}"
+    expect screen.has_line(
+      if band.is_wanted {
+        "{filter.name} yes {entered} {expected_outcome(asked, filter)}"
+      } else {
+        "{filter.name} no {entered}"
+      }
+    )
+  }
+}
+
+fn expected_outcome(asked: Form, filter: Filter) -> Text {
+  match plan.choose(asked, filter) {
+    :exposures(taken) => {
+      budget = wording.budget(asked, filter, taken)
+      time = wording.clock(plan.duration(asked, taken))
+      "{taken.count} × {taken.seconds} s {wording.ratio(budget)} {time} {budget.dominant().title}"
+    }
+    :unreachable(:too_bright) => "UNREACHABLE: overloads the detector"
+    :unreachable(:flat_field) => "UNREACHABLE: beyond the flat field"
+    :unreachable(:too_faint(_)) => "UNREACHABLE: too faint"
+  }
+}
+
+test "the noise panel's figures are those of the cursor's filter" (sample: Sample, filter: Filter) {
+  asked = sample.form()
+  band = asked.band(filter)
+  screen = after(up.repeat(2) + down.repeat(Int(filter)), asked: asked)
+  if not band.is_wanted {
+    expect screen.shows("Filter {filter.name} isn't in the request.")
+    return
+  }
+
+  match plan.choose(asked, filter) {
+    :exposures(taken) => {
+      budget = wording.budget(asked, filter, taken)
+      safe = saturation.safe_seconds(filter, band, asked.sky)
+      figures: List<Text> = [
+        "Signal {budget.signal().to_fixed(0)} e-",
+        "Noise {budget.noise().to_fixed(0)} e-",
+        "Peak pixel {wording.peak(asked, filter, taken)} of the limit",
+        "Safe up to {min(safe, 900)} s",
+        "Pattern {(taken.count / asked.pattern.offsets().size).with_noun("cycle", "cycles")}",
+      ]
+      for row, source in Source.all {
+        share = budget.share(source)
+        filled = (share * 20.0).round().to_int() else panic("a share is a number")
+        bar = "█".repeat(filled) + "·".repeat(20 - filled)
+        expect screen.has_line("{source.title} {bar} {(share * 100.0).to_fixed(0)}% {figures[row]}")
+      }
+    }
+    :unreachable(obstacle) => {
+      expect screen.has_line("S/N {band.goal} can't be reached in {filter.name}.")
+      expect screen.has_line(wording.reason(asked, filter, obstacle))
+    }
+  }
 }
 
 test "an unreachable goal is reported in its row, in the panel and in the verdict" {
