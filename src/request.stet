@@ -24,6 +24,9 @@ pub type Request {
     mentions(@runs, @refusals, filter) == if @form.band(filter).is_wanted { 1 } else { 0 }
   }
 
+  // The filters are run in their own order.
+  claim every at in 1..@runs.size { Int(@runs[at - 1].filter) < Int(@runs[at].filter) }
+
 spec fn mentions(runs: [Run], refusals: [Refusal], filter: Filter) -> Int {
   runs.count(run => run.filter == filter) + refusals.count(refusal => refusal.filter == filter)
 }
@@ -57,6 +60,8 @@ pub fn Request.new(form: Form) -> Request {
         == if Int(other) < done and form.band(other).is_wanted { 1 } else { 0 }
     }
 
+    invariant every run in runs { Int(run.filter) < done }
+
     if not form.band(filter).is_wanted { continue }
     match plan.choose(form, filter) {
       :exposures(exposures) => runs.push(Run { filter, exposures })
@@ -71,12 +76,23 @@ pub fn Request.new(form: Form) -> Request {
 // to as well. With nothing to expose, there's nothing to acquire either.
 pub fn Request.steps(self) -> List<Step> {
   claim result.sum(step => step.seconds) == time_needed(@form, @runs)
+  claim if @runs.is_empty() { result.is_empty() } else { is_sequence(result, @form, @runs) }
+
+  // No step exposes for too long, or through a filter that it wasn't planned for.
+  claim every at, step in result {
+    if step.action is :expose(run) {
+      at > 0
+        and result[at - 1].action == :change_filter(run.filter)
+        and plan.would_do(@form, run.filter, run.exposures.seconds, run.exposures.count)
+    }
+  }
 
   if @runs.is_empty() { return [] }
   var steps: List<Step> = [Step { action: :acquire, seconds: instrument.acquisition_seconds }]
   for done, run in @runs {
     invariant steps.sum(step => step.seconds)
       == instrument.acquisition_seconds + @runs[..done].sum(earlier => time_for_run(@form, earlier))
+    invariant is_sequence(steps, @form, @runs[..done])
 
     steps.push(Step {
       action: :change_filter(run.filter),
@@ -87,6 +103,21 @@ pub fn Request.steps(self) -> List<Step> {
   }
 
   steps
+}
+
+// Whether the steps are the acquisition, and then each run after the change to its own filter, with
+// nothing else, and each with its own time.
+spec fn is_sequence(steps: [Step], form: Form, runs: [Run]) -> Bool {
+  steps.size == 1 + 2 * runs.size
+    and steps[0] == Step { action: :acquire, seconds: instrument.acquisition_seconds }
+    and every at, run in runs {
+      change = steps[2 * at + 1]
+      exposure = steps[2 * at + 2]
+      change.action == :change_filter(run.filter)
+        and change.seconds == instrument.filter_change_seconds
+        and exposure.action == :expose(run)
+        and change.seconds + exposure.seconds == time_for_run(form, run)
+    }
 }
 
 // Every second that the telescope is busy, straight from the instrument's tables.
