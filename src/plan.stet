@@ -21,6 +21,11 @@ pub spec fn would_do(form: Form, filter: Filter, seconds: Seconds, count: Count)
     and noise.reaches(Aperture(form, filter), form.pattern, seconds, count, form.band(filter).goal)
 }
 
+// Whether any length and count that the instrument allows would do.
+pub spec fn is_reachable(form: Form, filter: Filter) -> Bool {
+  any seconds: Seconds, count: Count { would_do(form, filter, seconds, count) }
+}
+
 // The time from the start of one exposure to the start of the next.
 pub fn cadence(form: Form, seconds: Seconds) -> Int {
   seconds + form.readout.seconds + offset_seconds(form.pattern)
@@ -43,6 +48,7 @@ pub fn longest_allowed(form: Form, filter: Filter) -> Size {
 
 pub fn choose(form: Form, filter: Filter) -> Plan {
   claim if result is :exposures(chosen) { would_do(form, filter, chosen.seconds, chosen.count) }
+  claim (result is :exposures(_)) == is_reachable(form, filter)
 
   // If anything would do, there's a plan, and it's no slower.
   claim every seconds: Seconds, count: Count {

@@ -19,6 +19,8 @@ pub type Request {
     plan.would_do(@form, run.filter, run.exposures.seconds, run.exposures.count)
   }
 
+  claim every refusal in @refusals { not plan.is_reachable(@form, refusal.filter) }
+
   // Each filter that's wanted is run or refused, once, and no other is.
   claim every filter in Filter.all {
     mentions(@runs, @refusals, filter) == if @form.band(filter).is_wanted { 1 } else { 0 }
@@ -155,6 +157,16 @@ pub fn Request.seconds_on(self, expense: Expense) -> Int {
 // A hundredth of an hour is 36 seconds.
 pub fn Request.awarded_seconds(self) -> Int { @form.awarded.units * 36 }
 
+spec fn wants_anything(form: Form) -> Bool {
+  any filter in Filter.all { form.band(filter).is_wanted }
+}
+
+spec fn wants_the_unreachable(form: Form) -> Bool {
+  any filter in Filter.all {
+    form.band(filter).is_wanted and not plan.is_reachable(form, filter)
+  }
+}
+
 pub fn Request.verdict(self) -> Verdict {
   claim (result is :fits)
     == (@runs.size > 0
@@ -162,6 +174,10 @@ pub fn Request.verdict(self) -> Verdict {
       and every filter in Filter.all {
         if @form.band(filter).is_wanted { @runs.any(run => run.filter == filter) }
       })
+
+  // These leave `too_long` for a request that has every filter and overruns the award.
+  claim (result is :incomplete) == wants_the_unreachable(@form)
+  claim (result is :empty) == not wants_anything(@form)
 
   if not @refusals.is_empty() {
     spec refused = @refusals[0].filter
