@@ -2,7 +2,9 @@
 //
 // The target is measured in a circle whose radius is the image's width at half height. That holds
 // exactly 15/16 of a Gaussian.
-import ./form { Form, Goal }
+part noise_proofs
+
+import ./form { Airmass, Cloud, Form, Goal, Seeing }
 import ./instrument { Filter, Pattern }
 import ./light { per_electron }
 
@@ -27,18 +29,86 @@ pub table Source | title: Str {
   flat_field     | "flat field"
 }
 
+// Whether exposures reach the goal in every state of the sky that the astronomer's ranges allow,
+// and in any that's sharper or higher.
+pub spec fn is_deep_enough(form: Form, filter: Filter, seconds: Seconds, count: Count) -> Bool {
+  every seeing: Seeing, airmass: Airmass, cloud: Cloud {
+    if (seeing <= form.sky.seeing_from or seeing <= form.sky.seeing_to)
+        and (airmass <= form.sky.airmass_from or airmass <= form.sky.airmass_to)
+        and cloud <= form.sky.cloud {
+      reaches_in(form, filter, seconds, count, seeing, airmass, cloud)
+    }
+  }
+}
+
+spec fn reaches_in(
+  form: Form,
+  filter: Filter,
+  seconds: Seconds,
+  count: Count,
+  seeing: Seeing,
+  airmass: Airmass,
+  cloud: Cloud,
+) -> Bool {
+  signal = signal_in(form, filter, airmass, cloud) * seconds * count
+  background = background_in(form, filter, seeing, seconds) * count
+  is_clear_of_noise(signal, background, form.pattern, form.band(filter).goal)
+}
+
+// The target's light in the circle, each second.
+spec fn signal_in(form: Form, filter: Filter, airmass: Airmass, cloud: Cloud) -> Int {
+  light.star_at_least(filter, form.band(filter).target, airmass, cloud) * 15 / 16
+}
+
+// The variance that the sky, the dark current and the readout put in the circle, in one exposure.
+spec fn background_in(form: Form, filter: Filter, seeing: Seeing, seconds: Seconds) -> Int {
+  current = light.sky_rate(filter, form.sky.moon) + light.dark_rate
+  each_pixel = current * seconds + form.readout.noise * form.readout.noise * per_electron
+  circle(light.image_width(filter, seeing)) * each_pixel
+}
+
+// A circle's area in whole pixels. Both it and pi are rounded up.
+spec fn circle(radius: Int) -> Int {
+  // Pi is a little under 355/113.
+  claim result * light.width_units * light.width_units * 113 >= 355 * radius * radius
+
+  (31_416 * radius * radius).ceil_div(10_000 * light.width_units * light.width_units)
+}
+
+// Whether signal / sqrt(signal + background + signal² / ceiling²) is at least `goal`, with both
+// sides squared and the fractions cleared.
+spec fn is_clear_of_noise(signal: Int, background: Int, pattern: Pattern, goal: Goal) -> Bool {
+  ceiling = instrument.flat_field_precision * instrument.flat_field_precision * pattern.points
+  signal * signal * ceiling
+    >= goal * goal * ((signal + background) * per_electron * ceiling + signal * signal)
+}
+
 // In the softest seeing, at the highest airmass and under the thickest cloud.
 pub fn Aperture.new(form: Form, filter: Filter) -> Aperture {
+  claim every seconds: Seconds, count: Count {
+    is_deep_enough(form, filter, seconds, count)
+      == reaches(result, form.pattern, seconds, count, form.band(filter).goal)
+  }
+
   sky = form.sky
   airmass = max(sky.airmass_from, sky.airmass_to)
   star = light.star_at_least(filter, form.band(filter).target, airmass, sky.cloud)
   pixels = pixels_in_circle(light.image_width(filter, max(sky.seeing_from, sky.seeing_to)))
-  Aperture {
+  poorest = Aperture {
     target: star * 15 / 16,
     sky: pixels * light.sky_rate(filter, sky.moon),
     dark: pixels * light.dark_rate,
     readout: pixels * form.readout.noise * form.readout.noise * per_electron,
   }
+
+  prove every seconds: Seconds, count: Count {
+    is_deep_enough(form, filter, seconds, count)
+      == reaches(poorest, form.pattern, seconds, count, form.band(filter).goal)
+  } by {
+    only_the_poorest_matters(form, filter, seconds, count)
+  }
+
+  poorest
 }
 
 fn pixels_in_circle(radius: Int) -> Int {
@@ -50,8 +120,7 @@ pub fn squared_ceiling(pattern: Pattern) -> Int {
   instrument.flat_field_precision * instrument.flat_field_precision * pattern.points
 }
 
-// Whether signal / sqrt(variance + signal² / ceiling²) is at least `goal`, with both sides squared
-// and the fractions cleared.
+// Whether exposures reach the goal in the one state of the sky that the aperture is for.
 pub spec fn reaches(
   aperture: Aperture,
   pattern: Pattern,
@@ -60,9 +129,8 @@ pub spec fn reaches(
   goal: Goal,
 ) -> Bool {
   signal = aperture.target * seconds * count
-  variance = signal + (aperture.sky + aperture.dark) * seconds * count + aperture.readout * count
-  ceiling = squared_ceiling(pattern)
-  signal * signal * ceiling >= goal * goal * (variance * per_electron * ceiling + signal * signal)
+  background = (aperture.sky + aperture.dark) * seconds + aperture.readout
+  is_clear_of_noise(signal, background * count, pattern, goal)
 }
 
 // The fewest exposures of this length that reach the goal, or none if the sequencer's most don't.

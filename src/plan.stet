@@ -18,7 +18,7 @@ pub type Obstacle =
 pub spec fn would_do(form: Form, filter: Filter, seconds: Seconds, count: Count) -> Bool {
   saturation.is_safe(filter, form.band(filter), form.sky, seconds)
     and count % form.pattern.points == 0
-    and noise.reaches(Aperture(form, filter), form.pattern, seconds, count, form.band(filter).goal)
+    and noise.is_deep_enough(form, filter, seconds, count)
 }
 
 // Whether any length and count that the instrument allows would do.
