@@ -26,6 +26,28 @@ pub spec fn is_reachable(form: Form, filter: Filter) -> Bool {
   any seconds: Seconds, count: Count { would_do(form, filter, seconds, count) }
 }
 
+// Whether what an obstacle tells the astronomer is so, and none that's listed before it applies.
+spec fn explains(form: Form, filter: Filter, obstacle: Obstacle) -> Bool {
+  band = form.band(filter)
+  can_expose = saturation.is_safe(filter, band, form.sky, 1)
+  precision = instrument.flat_field_precision
+  is_under_ceiling = band.goal * band.goal < precision * precision * form.pattern.points
+  match obstacle {
+    :too_bright => not can_expose
+    :flat_field => can_expose and not is_under_ceiling
+    :too_faint(most) => can_expose and is_under_ceiling and is_the_most(form, filter, most)
+  }
+}
+
+// Whether these are the longest exposures that are safe, and the most that make whole patterns.
+spec fn is_the_most(form: Form, filter: Filter, most: Exposures) -> Bool {
+  most.count % form.pattern.points == 0
+    and most.count + form.pattern.points > instrument.most_exposures
+    and every seconds: Seconds {
+      saturation.is_safe(filter, form.band(filter), form.sky, seconds) == (seconds <= most.seconds)
+    }
+}
+
 // The time from the start of one exposure to the start of the next.
 pub fn cadence(form: Form, seconds: Seconds) -> Int {
   seconds + form.readout.seconds + offset_seconds(form.pattern)
@@ -58,6 +80,17 @@ pub fn choose(form: Form, filter: Filter) -> Plan {
     }
   }
 
+  // Of two plans that take the same time, it's the one with longer exposures.
+  claim every seconds: Seconds, count: Count {
+    if result is :exposures(chosen)
+        and would_do(form, filter, seconds, count)
+        and seconds > chosen.seconds {
+      chosen.count * cadence(form, chosen.seconds) < count * cadence(form, seconds)
+    }
+  }
+
+  claim if result is :unreachable(obstacle) { explains(form, filter, obstacle) }
+
   band = form.band(filter)
   longest = longest_allowed(form, filter)
   if longest == 0 { return :unreachable(:too_bright) }
@@ -86,14 +119,14 @@ fn quickest(form: Form, aperture: Aperture, goal: Goal, longest: Seconds) -> Exp
   claim every seconds in 1..=longest, count: Count {
     if count % form.pattern.points == 0
         and noise.reaches(aperture, form.pattern, seconds, count, goal) {
-      result is some(found) and duration(form, found) <= count * cadence(form, seconds)
+      result is some(found) and is_no_worse(form, found, seconds, count)
     }
   }
 
   var best: Exposures? = none
   for seconds in 1..longest + 1 {
     invariant if best is some(found) {
-      found.seconds <= longest
+      found.seconds < seconds
         and found.count % form.pattern.points == 0
         and noise.reaches(aperture, form.pattern, found.seconds, found.count, goal)
     }
@@ -101,7 +134,7 @@ fn quickest(form: Form, aperture: Aperture, goal: Goal, longest: Seconds) -> Exp
     invariant every tried in 1..seconds, count: Count {
       if count % form.pattern.points == 0
           and noise.reaches(aperture, form.pattern, tried, count, goal) {
-        best is some(found) and duration(form, found) <= count * cadence(form, tried)
+        best is some(found) and is_no_worse(form, found, tried, count)
       }
     }
 
@@ -112,6 +145,12 @@ fn quickest(form: Form, aperture: Aperture, goal: Goal, longest: Seconds) -> Exp
   }
 
   best
+}
+
+// Whether `found` is quicker than these exposures, or as quick with exposures at least as long.
+spec fn is_no_worse(form: Form, found: Exposures, seconds: Seconds, count: Count) -> Bool {
+  other = count * cadence(form, seconds)
+  duration(form, found) < other or (duration(form, found) == other and found.seconds >= seconds)
 }
 
 fn fewest_in_whole_patterns(
