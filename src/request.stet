@@ -26,7 +26,8 @@ pub type Request {
     mentions(@runs, @refusals, filter) == if @form.band(filter).is_wanted { 1 } else { 0 }
   }
 
-  // The filters are run in their own order.
+  // The filters are run in their own order. The limit keeps sums of their times from overflowing.
+  claim @runs.size <= Filter.all.size
   claim every at in 1..@runs.size { Int(@runs[at - 1].filter) < Int(@runs[at].filter) }
 
 spec fn mentions(runs: [Run], refusals: [Refusal], filter: Filter) -> Int {
@@ -34,7 +35,7 @@ spec fn mentions(runs: [Run], refusals: [Refusal], filter: Filter) -> Int {
 }
 
 pub type Action = acquire | change_filter(Filter) | expose(Run)
-pub data Step { action: Action, seconds: Int }
+pub data Step { action: Action, seconds: u32 }
 
 // What the time is spent on.
 pub table Expense | title: Str {
@@ -62,7 +63,7 @@ pub fn Request.new(form: Form) -> Request {
         == if Int(other) < done and form.band(other).is_wanted { 1 } else { 0 }
     }
 
-    invariant every run in runs { Int(run.filter) < done }
+    invariant runs.size <= done and every run in runs { Int(run.filter) < done }
 
     if not form.band(filter).is_wanted { continue }
     match plan.choose(form, filter) {
@@ -101,7 +102,7 @@ pub fn Request.steps(self) -> List<Step> {
       seconds: instrument.filter_change_seconds,
     })
 
-    steps.push(Step { action: :expose(run), seconds: plan.duration(@form, run.exposures) })
+    steps.push(Step { action: :expose(run), seconds: u32(plan.duration(@form, run.exposures)) })
   }
 
   steps
@@ -138,12 +139,15 @@ spec fn time_for_run(form: Form, run: Run) -> Int {
 }
 
 pub fn Request.total_seconds(self) -> Int {
+  claim never panics
   claim result == time_needed(@form, @runs)
 
   @steps().sum(step => step.seconds)
 }
 
 pub fn Request.seconds_on(self, expense: Expense) -> Int {
+  claim never panics
+
   count = @runs.sum(run => run.exposures.count)
   match expense {
     :exposure => @runs.sum(run => run.exposures.count * run.exposures.seconds)
@@ -152,6 +156,24 @@ pub fn Request.seconds_on(self, expense: Expense) -> Int {
     :filter_changes => @runs.size * instrument.filter_change_seconds
     :acquisition => if @runs.is_empty() { 0 } else { instrument.acquisition_seconds }
   }
+}
+
+pub proof fn expenses_make_the_total(request: Request) {
+  claim Expense.all.sum(expense => request.seconds_on(expense))
+    == time_needed(request.form, request.runs)
+
+  split_by_expense(request.form, request.runs)
+}
+
+proof fn split_by_expense(form: Form, runs: [Run]) {
+  claim runs.sum(run => time_for_run(form, run))
+    == runs.size * instrument.filter_change_seconds
+      + runs.sum(run => run.exposures.count * run.exposures.seconds)
+      + runs.sum(run => run.exposures.count) * (
+        form.readout.seconds + plan.offset_seconds(form.pattern)
+      )
+
+  if runs.size > 0 { split_by_expense(form, runs[..runs.size - 1]) }
 }
 
 // A hundredth of an hour is 36 seconds.
@@ -168,6 +190,7 @@ spec fn wants_the_unreachable(form: Form) -> Bool {
 }
 
 pub fn Request.verdict(self) -> Verdict {
+  claim never panics
   claim (result is :fits)
     == (@runs.size > 0
       and time_needed(@form, @runs) * 100 <= @form.awarded.units * 3600
