@@ -35,6 +35,12 @@ test "a budget adds its variances" {
   expect budget.share(:sky).to_fixed(3) == "0.599"
 }
 
+test "the dark current and the flat field have their own variances" {
+  aperture = Aperture { ..simple, dark: 500_000 }
+  budget = Budget { aperture, pattern: :pair, exposures: Exposures { seconds: 100, count: 4 } }
+  expect Source.all.map(source => budget.variance(source)) == [400.0, 1200.0, 200.0, 400.0, 8.0]
+}
+
 test "the fewest exposures are the first that pass the goal" {
   // Five give 9.99, and six give 10.94.
   expect simple.fewest_exposures(:box, 100, 10) == 6
@@ -81,4 +87,14 @@ test "the ratio that's shown agrees with the exact count" (
 test "the brightest target with the highest goal doesn't overflow" {
   aperture = Aperture(form_with(8, Sky { airmass_from: 1, airmass_to: 1 }), :g)
   expect aperture.fewest_exposures(:stare, 900, 1000) is none
+}
+
+test "the dominant noise is the largest share, and the shares make up the whole" (
+  form: Form,
+  filter: Filter,
+  exposures: Exposures,
+) {
+  budget = Budget { aperture: Aperture(form, filter), pattern: form.pattern, exposures }
+  expect Source.all.all(source => 0.0 < budget.share(source) <= budget.share(budget.dominant()))
+  expect (Source.all.sum(source => budget.share(source)) - 1.0).abs() < 1e-12
 }

@@ -61,6 +61,9 @@ fn fullest_pixel(filter: Filter, band: Band, sky: Sky) -> Pixel {
 
 // The charge in the fullest pixel, rounded up.
 pub fn peak_electrons(filter: Filter, band: Band, sky: Sky, seconds: Size) -> Int {
+  claim (result <= instrument.pixel_limit) == is_safe(filter, band, sky, seconds)
+
+  proof only_the_sharpest_matters(filter, band, sky, seconds)
   pixel = fullest_pixel(filter, band, sky)
   Int(
     (pixel.charge_per_second * seconds * instrument.pixel_limit + pixel.capacity - 1)

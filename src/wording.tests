@@ -1,4 +1,5 @@
 import ./form { Band }
+import ./samples { Sample }
 
 const unwanted = Band { is_wanted: false, target: 20, neighbor: none }
 const faint = Band { target: 23.5, neighbor: 15.2 }
@@ -52,4 +53,52 @@ test "the longest verdicts fit on a line" {
   asked = Form { awarded: each(0, 100, 1000), bands: [others, others, slow, others, others] }
   expect Request(asked).total_seconds() > 100 * 3600
   expect verdict(Request(asked)).size <= 80
+}
+
+test "a plan's S/N is shown rounded down, and its peak pixel rounded up" (sample: Sample) {
+  asked = sample.form()
+  for run in Request(asked).runs {
+    band = asked.band(run.filter)
+    noise_budget = budget(asked, run.filter, run.exposures)
+    shown = Tenths.read(ratio(noise_budget)) else panic("that isn't a ratio")
+    expect shown.units >= band.goal * 10
+    expect F64(shown) <= noise_budget.signal_to_noise() < F64(shown) + 0.1
+
+    electrons = saturation.peak_electrons(run.filter, band, asked.sky, run.exposures.seconds)
+    percent = peak(asked, run.filter, run.exposures).trim_suffix("%").to_int()
+      else panic("that isn't a percentage")
+    expect percent <= 100 and (percent - 1) * 900 < electrons <= percent * 900
+  }
+}
+
+test "the verdict's figures are the total, the award and the difference" (sample: Sample) {
+  planned = Request(sample.form())
+  total = planned.total_seconds()
+  awarded = planned.form.awarded.units * 3600 / 100
+  gap = clock((total - awarded).abs())
+  usage = "takes {clock(total)} of the {clock(awarded)} awarded"
+  left_out = Filter.all.filter(
+    filter => planned.form.band(filter).is_wanted
+      and plan.choose(planned.form, filter) is :unreachable(_)
+  )
+  warning = "INCOMPLETE: {left_out.map(filter => filter.name).join(", ")} unreachable."
+  expect verdict(planned) == match (left_out.is_empty(), total) {
+    (true, 0) => "EMPTY: no filter is chosen."
+    (true, _) if total <= awarded => "FITS: {usage}, with {gap} to spare."
+    (true, _) => "TOO LONG: {usage}, which is {gap} over."
+    (false, 0) => "{warning} Nothing is left to observe."
+    (false, _) if total <= awarded => "{warning} The rest fits: {clock(total)} of {clock(awarded)}."
+    (false, _) => "{warning} The rest is {gap} over the award."
+  }
+}
+
+test "the rest of an incomplete request fits an award that it fills exactly" {
+  quick = Band { target: 21.83, neighbor: none, goal: 10 }
+  asked = Form {
+    pattern: :stare,
+    awarded: 0.11,
+    bands: [unwanted, dazzled, quick, unwanted, unwanted],
+  }
+
+  expect verdict(Request(asked)) == "INCOMPLETE: g unreachable. The rest fits: 0:06:36 of 0:06:36."
 }
