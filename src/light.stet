@@ -76,7 +76,7 @@ test "each step of the table is a hundredth of a magnitude" {
   }
 }
 
-test "the true light lies between the two roundings" (
+test "the true light lies between the two roundings, within 0.01 mag of each" (
   filter: Filter,
   star: Magnitude,
   airmass: Airmass,
@@ -86,8 +86,24 @@ test "the true light lies between the two roundings" (
   exact = 1e6 * F64(10).pow(0.4 * (F64(filter.zero_point) - dimmed))
   expect F64(star_at_least(filter, star, airmass, cloud)) <= exact * (1.0 + 1e-12)
   expect F64(star_at_most(filter, star, airmass, cloud)) >= exact * (1.0 - 1e-12)
+
+  // More caution than this would slow a plan, or refuse a goal that could be reached.
+  step = F64(10).pow(0.004)
+  expect F64(star_at_least(filter, star, airmass, cloud)) >= exact / step - 1.0
+  expect F64(star_at_most(filter, star, airmass, cloud)) <= exact * step + 1.0
+}
+
+test "each sky's light is spread over 25 pixels, and rounded up" {
+  filter = each(Filter.all)
+  moon = each(Moon.all)
+  above_zero_point = F64(filter.zero_point) - F64(instrument.sky_brightness(filter, moon))
+  exact = 1e6 * F64(10).pow(0.4 * above_zero_point) / 25.0
+  expect exact <= F64(sky_rate(filter, moon)) <= exact + 1.1
 }
 
 // The dark r sky is 5.3 magnitudes above the zero point, which is 131.83 e-/s over 25 pixels.
 expect sky_rate(:r, :dark) / 1000 == 5273
-expect image_width(:u, 1) == 56_000
+
+// An arcsecond is 5 pixels.
+expect Filter.all.map(filter => image_width(filter, 1)) == [56_000, 52_500, 50_000, 48_000, 46_500]
+expect image_width(:z, 0.3) == 13_950 and image_width(:u, 5) == 280_000

@@ -1,3 +1,5 @@
+import math { pi }
+
 const faint = Band { target: 25, neighbor: 14.4 }
 const overhead = Sky { seeing_from: 1, seeing_to: 2, airmass_from: 1, airmass_to: 2 }
 
@@ -28,4 +30,9 @@ test "the sky alone sets a limit" {
 test "the brightest stars allow no exposure at all" {
   sky = Sky { ..overhead, seeing_from: 0.3 }
   expect safe_seconds(each(Filter.all), Band { target: 8, neighbor: 0 }, sky) == 0
+}
+
+test "the peak's share is a Gaussian's, rounded up" {
+  exact = 4.0 * F64(2).ln() / pi * F64(light.width_units * light.width_units)
+  expect exact <= F64(peak_share) <= exact * 1.0001
 }
