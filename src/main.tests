@@ -19,6 +19,13 @@ test "q prints the request as it stands, and the terminal is put back" {
   expect Stdout.out.contains("EXPOSURE REQUEST") and Stdout.out.contains("r        21.25")
 }
 
+test "a request that can't be printed isn't a success" {
+  run_as_written()
+  Stdin.after(1s, "q")
+  Stdout.lost = true
+  expect main() == 1 and Log.lines.any(line => line.contains("can't print the request"))
+}
+
 test "Ctrl-C isn't a success, and prints no request" {
   run_as_written()
   Stdin.after(1s, "\x03")

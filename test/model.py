@@ -25,6 +25,9 @@ FILTERS = {
 }
 POINTS = [4, 5, 9, 1, 2]  # in the order that Space steps through them
 READOUTS = [(4, 42), (9, 12)]  # noise and seconds
+PATTERN_NAMES = ["box", "dice", "grid", "stare", "pair"]
+READOUT_NAMES = ["slow", "fast"]
+MOON_NAMES = ["dark", "gray", "bright"]
 LIMIT = 90_000
 
 # The program rounds extinction to 0.01 mag, and the aperture to whole pixels, both to the safe side.
@@ -101,7 +104,28 @@ def clock(seconds):
     return f"{seconds // 3600}:{seconds // 60 % 60:02}:{seconds % 60:02}"
 
 
+def judge_setup(form, printed):
+    lines = [" ".join(line.split()) for line in printed.splitlines()]
+    assert lines[0] == "EXPOSURE REQUEST for M31"
+    assert "Seeing {:.2f} to {:.2f} arcsec".format(*sorted(form["seeing"])) in lines
+    assert "Airmass {:.2f} to {:.2f}".format(*sorted(form["airmass"])) in lines
+    assert f"Sky {MOON_NAMES[form['moon']]}, with up to {form['cloud']:.2f} mag of cloud" in lines
+    assert f"Readout {READOUT_NAMES[form['readout']]}" in lines
+    assert f"Pattern {PATTERN_NAMES[form['pattern']]}, in arcsec east and north of the target:" in lines
+
+
+def judge_estimates(form, printed, name, seconds, count):
+    """The S/N and the peak that are printed err to the safe side, by no more than the roundings."""
+    row = re.search(rf"^{name} .*", printed, re.MULTILINE)[0].split()
+    ratio, peak = float(row[4]), int(row[7].rstrip("%"))
+    assert signal_to_noise(form, name, seconds, count, ROUNDING) - 0.1 <= ratio
+    assert ratio <= signal_to_noise(form, name, seconds, count) * (1 + 1e-9)
+    assert 100 * seconds * peak_rate(form, name, true_share) / LIMIT <= peak
+    assert peak <= 100 * seconds * peak_rate(form, name, cautious_share) / LIMIT + 1
+
+
 def judge(form, printed, seen):
+    judge_setup(form, printed)
     points = POINTS[form["pattern"]]
     overhead = READOUTS[form["readout"]][1] + (8 if points > 1 else 0)
     runs = {name: (int(count), int(seconds))
@@ -115,6 +139,7 @@ def judge(form, printed, seen):
             assert seconds * peak_rate(form, name, true_share) <= LIMIT
             assert count % points == 0 and 1 <= count <= 999 and 1 <= seconds <= 900
             assert signal_to_noise(form, name, seconds, count) >= goal * (1 - 1e-9)
+            judge_estimates(form, printed, name, seconds, count)
             total += 35 + count * (seconds + overhead)
 
         # Even with the program's caution, no other plan would be quicker.
