@@ -34,6 +34,10 @@ fn Screen.has_line(self, text: Str) -> Bool {
   @frame.text().replace("│", " ").lines().any(line => line.words().list() == text.words().list())
 }
 
+fn Screen.color_of(self, text: Str) -> tui.Color? {
+  @frame.runs().flat_map(row => row).first_where(run => run.text.contains(text))?.style.color
+}
+
 fn Screen.selection(self) -> Text { ui.highlighted_text(@frame).trim() }
 
 test "typing replaces a value once it's accepted" {
@@ -62,7 +66,7 @@ test "Delete removes a neighbor, but not a target" {
 }
 
 test "single keys step numbers and choices" {
-  expect after("++-").selection() == "23.60"
+  expect after("++-").selection() == "23.60" and after("=").selection() == "23.60"
   expect not after("{left} ").state.form.band(:r).is_wanted
   expect after("{left}5").state.draft is none
 }
@@ -204,6 +208,11 @@ test "the noise panel's figures are those of the cursor's filter" (sample: Sampl
     :unreachable(obstacle) => {
       expect screen.has_line("S/N {band.goal} can't be reached in {filter.name}.")
       expect screen.has_line(wording.reason(asked, filter, obstacle))
+      expect screen.shows(match obstacle {
+        :too_bright => "Try another filter, or wait for softer seeing."
+        :flat_field => "Try a lower goal, or a pattern with more points."
+        :too_faint(most) => "would be {wording.budget(asked, filter, most).dominant().title}."
+      })
     }
   }
 }
@@ -215,6 +224,14 @@ test "an unreachable goal is reported in its row, in the panel and in the verdic
   expect screen.shows("INCOMPLETE: r unreachable.")
   expect after("30\r").shows("UNREACHABLE: too faint") and after("30\r").shows("would be sky")
   expect after("{right}{right}500\r").shows("UNREACHABLE: beyond the flat field")
+}
+
+test "only a request that fits is green, and only the main noise stands out" {
+  expect after("").color_of("FITS") == :green
+  expect after("25\r").color_of("TOO LONG") == :yellow
+  expect after("30\r").color_of("INCOMPLETE") == :red
+  expect after("").color_of("sky          █") == :yellow
+  expect after("").color_of("readout      █") == :usual
 }
 
 test "the noise panel follows the cursor, and stays when that leaves the filters" {

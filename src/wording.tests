@@ -38,6 +38,26 @@ test "the brighter star is blamed for an overload" {
     .starts_with("The target overloads")
 }
 
+test "the star that's blamed is the brighter one, even if both are bright" {
+  expect reason_for(Band { target: 8, neighbor: 8.01 }).starts_with("The target overloads")
+  expect reason_for(Band { target: 8, neighbor: each(8, 7.99) })
+    .starts_with("The neighbor overloads")
+}
+
+test "the best S/N of a target that's too faint is its own filter's, and is under the goal" (
+  sample: Sample,
+) {
+  asked = sample.form()
+  for refusal in Request(asked).refusals {
+    :too_faint(most) = refusal.obstacle else continue
+    best = ratio(budget(asked, refusal.filter, most))
+    expect (Tenths.read(best) else panic("that isn't a ratio")).units
+      < asked.band(refusal.filter).goal * 10
+    expect reason(asked, refusal.filter, refusal.obstacle)
+      == "The most that can be taken, {most.count} × {most.seconds} s, gives only S/N {best}."
+  }
+}
+
 test "a goal that's too high is given the limit that it met" {
   expect reason_for(Band { ..faint, goal: 200 })
     == "Flat-field errors keep S/N under 200 with the box pattern."
