@@ -20,8 +20,6 @@ proof fn only_the_poorest_matters(form: Form, filter: Filter, seconds: Seconds, 
       sharper_gives_less_background(form, filter, seeing, softest, seconds)
       spec signal = signal_in(form, filter, airmass, cloud) * seconds * count
       spec background = background_in(form, filter, seeing, seconds) * count
-      prove 0 < faintest <= signal
-      prove 0 <= background <= noisiest
       brighter_and_quieter_is_clearer(faintest, noisiest, signal, background, form.pattern, goal)
     }
   }
@@ -55,7 +53,6 @@ proof fn sharper_gives_less_background(
   spec wide = light.image_width(filter, softest)
   prove 0 < narrow <= wide
   prove narrow * narrow <= wide * wide
-  prove 0 <= circle(narrow) <= circle(wide)
 }
 
 proof fn brighter_and_quieter_is_clearer(
@@ -73,8 +70,6 @@ proof fn brighter_and_quieter_is_clearer(
   // The goal is met when `signal * (signal * margin - weight) >= weight * background`.
   spec margin = squared_ceiling(pattern) - goal * goal
   spec weight = goal * goal * per_electron * squared_ceiling(pattern)
-  prove weight > 0
-  prove signal * (signal * margin - weight) >= weight * background
   product_grows(signal, background, brighter, quieter, margin, weight)
 }
 
@@ -89,9 +84,4 @@ proof fn product_grows(
   require 0 < signal <= brighter and 0 <= quieter <= background and weight > 0
   require signal * (signal * margin - weight) >= weight * background
   claim brighter * (brighter * margin - weight) >= weight * quieter
-
-  prove signal * margin - weight >= 0
-  prove margin > 0
-  prove brighter * margin >= signal * margin
-  prove brighter * (brighter * margin - weight) >= signal * (signal * margin - weight)
 }
