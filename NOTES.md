@@ -28,11 +28,14 @@
   may be a little longer than exact physics would need.
 - A goal is unreachable if 1 s overloads the detector, if the flat field's error alone forbids it,
   or if 999 exposures, the sequencer's most for a filter, can't reach it.
+- An overload is blamed on the brighter star, or on the neighbor in a tie, even if it takes the
+  light of both.
 - Filters run in the order u, g, r, i, z, and each has one exposure length. Of two plans that take
   the same time, the one with longer exposures is chosen.
 - Overheads never overlap. The first filter costs a change, and the last exposure of a pattern
   costs an offset back to its first point. A request with no exposures has no acquisition.
-- A number that's out of range or has too many places is refused, and never rounded.
+- A number that's out of range, or needs more places than its field has, is refused and never
+  rounded.
 - S/N is shown rounded down, and the peak pixel rounded up.
 - Nothing is saved between runs. `q` exits with 0 whatever the verdict, which heads the request.
 - Below 24 rows the noise panel is dropped, and below 80 by 17 the form asks for more room.

@@ -29,34 +29,56 @@ It opens with a worked example, and needs a terminal of 80 by 24 to show everyth
 While the cursor is on the target's name, letters are typed into it.
 
 ## What's proved
-For every form that can be entered:
+For every form that can be entered, about each filter:
 - No planned exposure takes a pixel past the limit, at any seeing, airmass and cloud in the ranges
   entered.
-- Each filter's count is a whole number of pointing patterns.
-- Each plan reaches its S/N, and no other length and count that the instrument allows would do so
-  sooner. A filter is called unreachable only if none would do at all.
-- Each filter that's wanted is either planned or listed as unreachable, once.
-- The total is the acquisition plus every filter change, exposure, readout and offset.
-- A request is said to fit exactly when it has at least one filter, lacks none that's wanted, and
-  takes no longer than the award.
-- Planning can't overflow or panic.
+- Each plan reaches its S/N at any seeing, airmass and cloud in those ranges.
+- The count is a whole number of pointing patterns.
+- No other length and count that the instrument allows would do all that sooner. Of two that tie,
+  the one with longer exposures is chosen.
+- A filter is called unreachable exactly when none would do at all, and the obstacle that's named
+  is real: 1 s overloads the detector, or else the flat field forbids the goal, or else the most
+  that can safely be taken falls short.
+- The length behind "Safe up to" is the longest that both the detector and the shutter allow.
 
-The proofs take the rates of light and the widths of images as the program works them out.
+And about the whole request:
+- Each filter that's wanted is either planned or listed as unreachable, once.
+- The steps are the acquisition, and then each planned filter's change and its exposures, in the
+  filters' order. There are no others, and with nothing planned there are none. Each has its own
+  time.
+- The total is the acquisition plus every filter change, exposure, readout and offset, and the
+  expenses add up to it.
+- It's incomplete exactly when a filter that's wanted is unreachable, and empty when none is wanted.
+  Otherwise it fits if it takes no longer than the award, and is too long if not.
+- Working out the plans, the steps, the times and the verdict can't overflow or panic.
+
+The proofs start from the instrument's tables, the rates of light, the widths of images and a
+Gaussian's share of a pixel or a circle, as the program has them. They stop at the plans, steps and
+verdict as values, before any of those is put into words.
 
 ## What's only tested
-- Turning magnitudes and the sky into those rates and widths, and that a plan keeps its S/N on a
-  better night. test/model.py types forms into the built program, and judges what it prints by a
-  separate model.
-- The S/N, noise shares and peak that are shown, the reason given for an unreachable goal, and the
-  split of the total by expense.
-- The keys, the screen and the request's text.
+- The tables, and turning magnitudes and the sky into those rates and widths. The rates are compared
+  with floating point, to see that they err to the safe side, and by no more than 0.01 mag.
+- The S/N, signal, noise shares, peak percentage and cycles that are shown, which star is blamed for
+  an overload, and how the total is divided among the expenses.
+- The printed request and the screen. For generated forms, the tests compare the setup and each
+  filter's figures with what was entered and planned, and follow the printed steps as an operator
+  would.
+- The keys, and that showing or printing a form doesn't panic.
+- All of it together: test/model.py types forms into the built program, and judges what it prints
+  by a separate model.
+
+## What's checked as it runs
+A number is checked against its field's range when it's entered, and refused if it's outside.
 
 ## The files in src/
 | Files | What they have |
 |-|-|
 | instrument, form | The instrument's tables, and what the astronomer enters |
 | light, saturation, noise | Rates of light, the longest safe exposure, and signal and noise |
+| noise_proofs | Why a plan for the poorest conditions is enough for all the others |
 | plan, request | One filter's exposures, and the whole sequence with its verdict |
 | wording, report, handbook | Shared phrases, the operator's request and the page of tables |
 | fields, app, keys | Editing the form |
 | view, form_page, noise_panel, main | The screen and the terminal |
+| samples.tests | The generated forms that other tests share |
