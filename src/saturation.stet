@@ -19,9 +19,11 @@ spec fn starlight(filter: Filter, band: Band, airmass: Airmass, cloud: Cloud) ->
   }
 }
 
-// Whether stars with this rate and width, on this background, take a pixel past the limit.
+// Whether stars with this rate and width, on this background, take a pixel past the limit. That
+// comes straight from the instrument's tables, so that a slip in `charge_limit` can't move it.
 spec fn overloads(stars: Int, width: Int, background: Int, seconds: Int) -> Bool {
-  seconds * (stars * peak_share + background * width * width) > charge_limit * width * width
+  limit = instrument.pixel_limit * light.per_electron
+  seconds * (stars * peak_share + background * width * width) > limit * width * width
 }
 
 // Whether an exposure is safe in every state of the sky that the astronomer's ranges allow, and in
