@@ -44,6 +44,12 @@ test "the star that's blamed is the brighter one, even if both are bright" {
     .starts_with("The neighbor overloads")
 }
 
+test "neither star is blamed alone for an overload that takes the light of both" {
+  // In 1 s, each fills two thirds of a pixel.
+  expect reason_for(Band { target: 11.6, neighbor: each(11.6, 11.7) })
+    == "Together, the target and the neighbor overload the detector even in 1 s."
+}
+
 test "the best S/N of a target that's too faint is its own filter's, and is under the goal" (
   sample: Sample,
 ) {
