@@ -1,4 +1,5 @@
-import ./form { Band }
+import ./form { Band, Sky, TargetMagnitude }
+import ./instrument { Hundredths }
 import ./samples { Sample }
 
 const unwanted = Band { is_wanted: false, target: 20, neighbor: none }
@@ -48,6 +49,39 @@ test "neither star is blamed alone for an overload that takes the light of both"
   // In 1 s, each fills two thirds of a pixel.
   expect reason_for(Band { target: 11.6, neighbor: each(11.6, 11.7) })
     == "Together, the target and the neighbor overload the detector even in 1 s."
+}
+
+fn is_too_bright_alone(star: TargetMagnitude, filter: Filter, sky: Sky) -> Bool {
+  saturation.safe_seconds(filter, Band { target: star, neighbor: none }, sky) == 0
+}
+
+// Stars on each side of the brightest that 1 s can take.
+fn near_the_limit(filter: Filter, sky: Sky) -> List<TargetMagnitude> {
+  var brightest: TargetMagnitude = 8
+  while is_too_bright_alone(brightest, filter, sky) { brightest += 0.01 }
+  [-100, -1, 0, 50, 200].filter_map(step => TargetMagnitude.of(brightest + Hundredths.units(step)))
+}
+
+test "a star that's blamed overloads the detector by itself, and both are only if neither does" (
+  filter: Filter,
+  sky: Sky,
+) {
+  stars = near_the_limit(filter, sky)
+  for target in stars {
+    for neighbor in stars {
+      asked = Form { sky, bands: [Band { target, neighbor }; 5] }
+      :unreachable(obstacle) = plan.choose(asked, filter) else continue
+      said = reason(asked, filter, obstacle)
+      if said.starts_with("The target overloads") {
+        expect is_too_bright_alone(target, filter, sky)
+      } else if said.starts_with("The neighbor overloads") {
+        expect is_too_bright_alone(neighbor, filter, sky)
+      } else {
+        expect said.starts_with("Together")
+        expect not [target, neighbor].any(star => is_too_bright_alone(star, filter, sky))
+      }
+    }
+  }
 }
 
 test "the best S/N of a target that's too faint is its own filter's, and is under the goal" (
