@@ -28,8 +28,8 @@
   may be a little longer than exact physics would need.
 - A goal is unreachable if 1 s overloads the detector, if the flat field's error alone forbids it,
   or if 999 exposures, the sequencer's most for a filter, can't reach it.
-- An overload is blamed on the brighter star, or on the neighbor in a tie, even if it takes the
-  light of both.
+- An overload is blamed on the brighter star, or on the neighbor in a tie. If it takes the light of
+  both, it's blamed on both.
 - Filters run in the order u, g, r, i, z, and each has one exposure length. Of two plans that take
   the same time, the one with longer exposures is chosen.
 - Overheads never overlap. The first filter costs a change, and the last exposure of a pattern

@@ -2,7 +2,7 @@
 //
 // A star's image is a Gaussian. The fullest pixel is taken to have the peaks of both the neighbor
 // and the target on it, since the form doesn't say how far apart they are.
-import ./form { Airmass, Band, Cloud, Seeing, Sky }
+import ./form { Airmass, Band, Cloud, Magnitude, Seeing, Sky }
 import ./instrument { Filter }
 import ./light
 
@@ -47,10 +47,10 @@ pub spec fn is_safe(filter: Filter, band: Band, sky: Sky, seconds: Int) -> Bool 
 data Pixel { charge_per_second: i128, capacity: i128 }
 
 // In the sharpest seeing, at the lowest airmass and with no cloud.
-fn fullest_pixel(filter: Filter, band: Band, sky: Sky) -> Pixel {
+fn fullest_pixel(filter: Filter, star: Magnitude, beside: Magnitude?, sky: Sky) -> Pixel {
   airmass = min(sky.airmass_from, sky.airmass_to)
-  var stars = light.star_at_most(filter, band.target, airmass, 0)
-  if band.neighbor is some(neighbor) { stars += light.star_at_most(filter, neighbor, airmass, 0) }
+  var stars = light.star_at_most(filter, star, airmass, 0)
+  if beside is some(neighbor) { stars += light.star_at_most(filter, neighbor, airmass, 0) }
 
   width = light.image_width(filter, min(sky.seeing_from, sky.seeing_to))
   area = i128(width * width)
@@ -66,7 +66,7 @@ pub fn peak_electrons(filter: Filter, band: Band, sky: Sky, seconds: Size) -> In
   claim (result <= instrument.pixel_limit) == is_safe(filter, band, sky, seconds)
 
   proof only_the_sharpest_matters(filter, band, sky, seconds)
-  pixel = fullest_pixel(filter, band, sky)
+  pixel = fullest_pixel(filter, band.target, band.neighbor, sky)
   Int(
     (pixel.charge_per_second * seconds * instrument.pixel_limit + pixel.capacity - 1)
       / pixel.capacity
@@ -77,13 +77,19 @@ pub fn peak_electrons(filter: Filter, band: Band, sky: Sky, seconds: Size) -> In
 pub fn safe_seconds(filter: Filter, band: Band, sky: Sky) -> Size {
   claim every seconds: Size { is_safe(filter, band, sky, seconds) == (seconds <= result) }
 
-  pixel = fullest_pixel(filter, band, sky)
+  pixel = fullest_pixel(filter, band.target, band.neighbor, sky)
   longest = Size(pixel.capacity / pixel.charge_per_second)
   prove every seconds: Size { is_safe(filter, band, sky, seconds) == (seconds <= longest) } by {
     only_the_sharpest_matters(filter, band, sky, seconds)
   }
 
   longest
+}
+
+// Whether one second would be too long for this star, even with no other near it.
+pub fn overloads_alone(filter: Filter, star: Magnitude, sky: Sky) -> Bool {
+  pixel = fullest_pixel(filter, star, none, sky)
+  pixel.charge_per_second > pixel.capacity
 }
 
 proof fn only_the_sharpest_matters(filter: Filter, band: Band, sky: Sky, seconds: Size) {

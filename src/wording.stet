@@ -67,7 +67,12 @@ pub fn reason(form: Form, filter: Filter, obstacle: Obstacle) -> Text {
   band = form.band(filter)
   match obstacle {
     :too_bright => {
-      star = if band.neighbor is some(near) and near <= band.target { "neighbor" } else { "target" }
+      brighter = min(band.target, band.neighbor else band.target)
+      if not saturation.overloads_alone(filter, brighter, form.sky) {
+        return "Together, the target and the neighbor overload the detector even in 1 s."
+      }
+
+      star = if band.neighbor == brighter { "neighbor" } else { "target" }
       "The {star} overloads the detector even in 1 s, the shortest exposure."
     }
     :flat_field => {
