@@ -1,5 +1,5 @@
 // A Session runs the view with no terminal.
-import ./form { Form }
+import ./form { Band, Form, Sky }
 import ./instrument { Filter }
 import ./noise { Source }
 import ./plan
@@ -224,6 +224,19 @@ test "an unreachable goal is reported in its row, in the panel and in the verdic
   expect screen.shows("INCOMPLETE: r unreachable.")
   expect after("30\r").shows("UNREACHABLE: too faint") and after("30\r").shows("would be sky")
   expect after("{right}{right}500\r").shows("UNREACHABLE: beyond the flat field")
+}
+
+test "there's no advice to go past what the form allows" {
+  sky = Sky { seeing_from: 5, seeing_to: 5 }
+  (band, advice) = each(
+    (Band { target: 20, neighbor: none, goal: 300 }, "more points"),
+    (Band { target: 20, neighbor: 2 }, "softer seeing"),
+    (Band { target: 30, neighbor: 9, goal: 1 }, "lower goal"),
+    (Band { target: 30, neighbor: 9 }, "better sky"),
+  )
+
+  screen = after("", asked: Form { pattern: :grid, sky, bands: [band; 5] })
+  expect screen.shows("can't be reached in r") and not screen.shows(advice)
 }
 
 test "only a request that fits is green, and only the main noise stands out" {
