@@ -30,6 +30,8 @@
   or if 999 exposures, the sequencer's most for a filter, can't reach it.
 - An overload is blamed on the brighter star, or on the neighbor in a tie. If it takes the light of
   both, it's blamed on both.
+- A lower goal, more points, softer seeing or a better sky is advised only if it can get past the
+  obstacle that's named. Another obstacle may lie behind that one.
 - Filters run in the order u, g, r, i, z, and each has one exposure length. Of two plans that take
   the same time, the one with longer exposures is chosen.
 - Overheads never overlap. The first filter costs a change, and the last exposure of a pattern

@@ -79,6 +79,7 @@ A number is checked against its field's range when it's entered, and refused if 
 | noise_proofs | Why a plan for the poorest conditions is enough for all the others |
 | plan, request | One filter's exposures, and the whole sequence with its verdict |
 | wording, report, handbook | Shared phrases, the operator's request and the page of tables |
+| advice | What to try when a goal is unreachable |
 | fields, app, keys | Editing the form |
 | view, form_page, noise_panel, main | The screen and the terminal |
 | samples.tests | The generated forms that other tests share |

@@ -6,7 +6,11 @@ pub type Magnitude = Hundredths where 0 <= it <= 30
 pub type TargetMagnitude = Hundredths where 8 <= it <= 30
 
 // The width at half height of a star's image in r, in arcseconds, as it arrives at the detector.
-pub type Seeing = Hundredths where 0.3 <= it <= 5
+pub type Seeing = Hundredths where sharpest_seeing <= it <= softest_seeing
+
+pub const sharpest_seeing: Hundredths = 0.3
+pub const softest_seeing: Hundredths = 5
+
 pub type Airmass = Hundredths where 1 <= it <= 3
 
 // The magnitudes of light that are lost to cloud.

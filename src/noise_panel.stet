@@ -1,6 +1,7 @@
 // Draws where one filter's noise comes from, or why its goal can't be reached.
 import extra/term_ui as ui
 import extra/tui { Run, Style }
+import ./advice
 import ./form { Form }
 import ./instrument { Filter }
 import ./noise { Budget, Exposures, Source }
@@ -63,12 +64,9 @@ fn explanation(asked: Form, filter: Filter, obstacle: Obstacle) {
   headline = "S/N {asked.band(filter).goal} can't be reached in {filter.name}."
   ui.label(headline, style: Style { color: :red, bold: true })
   ui.text(wording.reason(asked, filter, obstacle))
-  ui.text(match obstacle {
-    :too_bright => "Try another filter, or wait for softer seeing."
-    :flat_field => "Try a lower goal, or a pattern with more points."
-    :too_faint(most) => {
-      source = wording.budget(asked, filter, most).dominant()
-      "The main noise would be {source.title}. Try a lower goal, or a better sky."
-    }
-  })
+  if obstacle is :too_faint(most) {
+    ui.text("The main noise would be {wording.budget(asked, filter, most).dominant().title}.")
+  }
+
+  ui.text(advice.text(asked, filter, obstacle))
 }

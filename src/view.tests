@@ -209,8 +209,8 @@ test "the noise panel's figures are those of the cursor's filter" (sample: Sampl
       expect screen.has_line("S/N {band.goal} can't be reached in {filter.name}.")
       expect screen.has_line(wording.reason(asked, filter, obstacle))
       expect screen.shows(match obstacle {
-        :too_bright => "Try another filter, or wait for softer seeing."
-        :flat_field => "Try a lower goal, or a pattern with more points."
+        :too_bright => "Try another filter"
+        :flat_field => "Try a lower goal"
         :too_faint(most) => "would be {wording.budget(asked, filter, most).dominant().title}."
       })
     }
