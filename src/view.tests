@@ -294,6 +294,10 @@ test "a short screen drops the noise panel, and a tiny one asks for room" {
   expect after("", each((80, 16), (79, 24))).shows("at least 80 by 17")
 }
 
+test "a neighbor can't be deleted while the screen is too small to show it" {
+  expect after(right + delete, (79, 24)).state.form.band(:r).neighbor == 15.2
+}
+
 test "any form can be drawn at any size" (asked: Form, columns: u8, rows: u8) {
   _ = after("", (Int(columns), Int(rows)), asked)
 }
