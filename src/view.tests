@@ -324,7 +324,7 @@ test "other pages don't edit the form, and Esc goes back to it" {
   expect after("r12\r+t{delete}{down}{escape}").frame.text() == after("").frame.text()
 }
 
-test "any run of keys leaves a request that can be shown" (choices: List<u8>) {
+fn keys_for(choices: [u8]) -> Text {
   presses: List<Text> = [
     up,
     down,
@@ -345,6 +345,19 @@ test "any run of keys leaves a request that can be shown" (choices: List<u8>) {
     "t",
     "é",
   ]
-  typed = choices.map(choice => presses[choice % presses.size]).join("")
-  expect report.text(Request(after(typed).state.form)).starts_with("EXPOSURE REQUEST")
+  choices.map(choice => presses[choice % presses.size]).join("")
+}
+
+test "any run of keys leaves a request that can be shown" (choices: List<u8>) {
+  expect report.text(Request(after(keys_for(choices)).state.form)).starts_with("EXPOSURE REQUEST")
+}
+
+test "keys change the form just when its fields are on the screen" (choices: [u8; 8]) {
+  size = (each(79, 80), each(16, 17))
+  if after("", size).shows("Neighbor") {
+    expect after("+", size).state.form != Form {}
+  } else {
+    state = after(keys_for(choices), size).state
+    expect state.form == Form {} and state.draft is none and state.field == App.new().field
+  }
 }
