@@ -40,4 +40,5 @@
   rounded.
 - S/N is shown rounded down, and the peak pixel rounded up.
 - Nothing is saved between runs. `q` exits with 0 whatever the verdict, which heads the request.
-- Below 24 rows the noise panel is dropped, and below 80 by 17 the form asks for more room.
+- Below 24 rows the noise panel is dropped, and below 80 by 17 the form asks for more room and
+  can't be edited.

@@ -11,18 +11,28 @@ import ./request { Request, Verdict }
 import ./wording
 
 const footer_rows = 3
+const rows_needed = form_page.rows_needed + footer_rows
 
 // This runs several times for each key, so the state changes only inside a handler.
 pub fn show(edit state: App) {
+  ui.with_size((columns, rows) => show_at_size(edit state, columns, rows))
+}
+
+fn show_at_size(edit state: App, columns: Size, rows: Size) {
+  has_room = columns >= form_page.columns_needed and rows >= rows_needed
   match state.page {
-    :form => show_form(edit state)
+    :form if has_room => show_form(edit state, rows - footer_rows)
+    :form => ask_for_room(state)
     :request => show_text("Request for the operator", report.text(Request(state.form)))
     :tables => show_text(instrument.title, handbook.text())
   }
 
   ui.row(gap: 2, () => {
-    help = if state.page is :form { keys.help(state) } else { "Arrows scroll" }
-    ui.label(help, style: Style { dim: true }, width: :fit)
+    if state.page is not :form or has_room {
+      help = if state.page is :form { keys.help(state) } else { "Arrows scroll" }
+      ui.label(help, style: Style { dim: true }, width: :fit)
+    }
+
     ui.key_help()
   })
 
@@ -51,19 +61,18 @@ fn show_text(title: Str, text: Str) {
   )
 }
 
-fn show_form(edit state: App) {
+// The keys are taken here, so that they can edit only a form that's in sight.
+fn show_form(edit state: App, rows: Int) {
   ui.intercept_keys(event => keys.edit_form(edit state, event))
-  ui.with_size((columns, rows) => {
-    if columns < form_page.columns_needed or rows < form_page.rows_needed {
-      rows_needed = form_page.rows_needed + footer_rows
-      return ui.text("Make the terminal at least {form_page.columns_needed} by {rows_needed}.")
-    }
-
-    form_page.show(state, rows)
-  })
-
+  ui.column(height: :fill, () => form_page.show(state, rows))
   verdict(Request(state.form))
   hint(state)
+}
+
+fn ask_for_room(state: App) {
+  ui.text("Make the terminal at least {form_page.columns_needed} by {rows_needed}.")
+  ui.spacer()
+  verdict(Request(state.form))
 }
 
 fn verdict(planned: Request) {

@@ -298,6 +298,21 @@ test "a neighbor can't be deleted while the screen is too small to show it" {
   expect after(right + delete, (79, 24)).state.form.band(:r).neighbor == 15.2
 }
 
+test "what's being typed waits while the screen is too small" {
+  var state = App.new(), session = ui.Session.new((80, 24))
+  for (columns, typed) in [(80, "21"), (79, "9q\r"), (80, ".5\r")] {
+    session.resize((columns, 24))
+    session.send_keys(typed)
+    _ = session.render((edit provider) => with ui.View = edit provider { show(edit state) })
+  }
+
+  expect state.form.band(:r).target == 21.5 and not session.has_quit()
+}
+
+test "a screen that's too small still has the other pages, and q" {
+  expect after("r", (79, 16)).shows("EXPOSURE REQUEST") and after("q", (79, 16)).has_quit
+}
+
 test "any form can be drawn at any size" (asked: Form, columns: u8, rows: u8) {
   _ = after("", (Int(columns), Int(rows)), asked)
 }
