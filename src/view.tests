@@ -85,6 +85,11 @@ test "a long name shows its end" {
   expect after(to_name + "星".repeat(40) + "end").selection() == "…{"星".repeat(10)}end_"
 }
 
+test "a long paste of characters that have no width doesn't freeze the form" {
+  invisible = "\u{200b}".repeat(100_000)
+  expect after("{to_name}\x1b[200~{"x".repeat(30)}{invisible}end\x1b[201~").shows("end_")
+}
+
 test "the arrows stop at the edges, and Tab goes around" {
   expect after(up.repeat(20) + left.repeat(9)).state.field == :name
   expect after(down.repeat(20) + right.repeat(9)).state.field == :goal(:z)
