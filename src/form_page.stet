@@ -108,19 +108,9 @@ fn cell(state: App, field: Field, width: Int) -> Run {
     dim: is_unused and not is_selected,
   }
 
-  Run { text: " {unicode.pad_end(ending(content, width - 2), width - 2)} ", style }
-}
-
-// Text that's too wide keeps its end, where the typing is.
-fn ending(text: Str, width: Int) -> Text {
-  if unicode.display_width(text) <= width { return text }
-  var kept = ""
-  for grapheme in reverse unicode.graphemes(text).list() {
-    if unicode.display_width(kept) + unicode.display_width(grapheme) >= width { break }
-    kept.insert(0, grapheme)
-  }
-
-  "…{kept}"
+  // Text that's too wide keeps its end, where the typing is.
+  kept = unicode.truncate_start(content, width - 2)
+  Run { text: " {unicode.pad_end(kept, width - 2)} ", style }
 }
 
 fn line(take runs: List<Run>) { ui.styled_text(runs, wraps: false) }
