@@ -7,7 +7,17 @@
   unreachable one gets no exposures, and the request is marked incomplete.
 - **How close is the neighbor?** The brief doesn't ask. For the detector's limit it's taken to lie
   on top of the target, which is the safe side. Its light isn't counted as noise in the target's
-  measurement, which is too hopeful for a neighbor within a few seeing widths.
+  measurement, which is too hopeful for a neighbor within a few seeing widths. The worked example
+  promises S/N 20 in r. That holds at 3 arcsec, but the neighbor's photon noise alone would make it
+  14 at 2 arcsec, and 7 at 1.5. To count it, the form would need a field for the separation.
+- **Should a long request be split into nights?** It isn't. A sequence of 200 hours has one
+  acquisition, and fits a large enough award. Acquiring again each night needs a night's length.
+- **Should the fullest pixel be exact?** The whole pixel is taken to be as bright as the star's
+  center. That's the safe side, by 4% at a seeing of 0.7 and up to 25% at 0.3, but it shortens
+  exposures and refuses a few goals: a neighbor of 11.14 in the worked example's r is called an
+  overload, where an exact Gaussian would fill 97% of the pixel.
+- **Should `-` begin a number?** It steps the field, so typing -1.46 enters 1.46, and isn't refused.
+  No field takes a negative number. To refuse one, stepping would need another key.
 
 ## Rules that must always hold
 1. No exposure overloads the detector, even in the sharpest, clearest conditions that I entered.
@@ -37,7 +47,9 @@
 - Overheads never overlap. The first filter costs a change, and the last exposure of a pattern
   costs an offset back to its first point. A request with no exposures has no acquisition.
 - A number that's out of range, or needs more places than its field has, is refused and never
-  rounded.
+  rounded. Extra zeros are accepted, as in 23.500, but a goal can't have a decimal point.
+- A blank neighbor, whether it's typed or pasted, means that there's none.
+- The noise panel is for the filter whose row the cursor was last in, even if that isn't wanted.
 - S/N is shown rounded down, and the peak pixel rounded up.
 - Nothing is saved between runs. `q` exits with 0 whatever the verdict, which heads the request.
 - Below 24 rows the noise panel is dropped, and below 80 by 17 the form asks for more room and

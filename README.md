@@ -56,11 +56,15 @@ The proofs start from the instrument's tables, the rates of light, the widths of
 Gaussian's share of a pixel or a circle, as the program has them. They stop at the plans, steps and
 verdict as values, before any of those is put into words.
 
+That model leaves the neighbor's light out of the noise, so a neighbor within about three seeing
+widths gives a lower S/N than is promised. It also overstates the fullest pixel, so "sooner" and
+"unreachable" are judged with that margin. NOTES.md has the figures for both.
+
 ## What's only tested
 - The tables, and turning magnitudes and the sky into those rates and widths. The rates are compared
   with floating point, to see that they err to the safe side, and by no more than 0.01 mag.
 - The S/N, signal, noise shares, peak percentage and cycles that are shown, which star is blamed for
-  an overload, and how the total is divided among the expenses.
+  an overload, the advice for an unreachable goal, and how the total is divided among the expenses.
 - The printed request and the screen. For generated forms, the tests compare the setup and each
   filter's figures with what was entered and planned, and follow the printed steps as an operator
   would.
