@@ -1,21 +1,6 @@
 # Notes
 
 ## Open questions
-- **Should a request that overruns the award be cut to fit?** It isn't. It keeps the quality that
-  was asked for and says how far over it is, since only the astronomer knows what to give up.
-- **Is a request with an unreachable filter still a request?** The other filters are planned. The
-  unreachable one gets no exposures, and the request is marked incomplete.
-- **How close is the neighbor?** The brief doesn't ask. For the detector's limit it's taken to lie
-  on top of the target, which is the safe side. Its light isn't counted as noise in the target's
-  measurement, which is too hopeful for a neighbor within a few seeing widths. The worked example
-  promises S/N 20 in r. That holds at 3 arcsec, but the neighbor's photon noise alone would make it
-  14 at 2 arcsec, and 7 at 1.5. To count it, the form would need a field for the separation.
-- **Should a long request be split into nights?** It isn't. A sequence of 200 hours has one
-  acquisition, and fits a large enough award. Acquiring again each night needs a night's length.
-- **Should the fullest pixel be exact?** The whole pixel is taken to be as bright as the star's
-  center. That's the safe side, by 4% at a seeing of 0.7 and up to 25% at 0.3, but it shortens
-  exposures and refuses a few goals: a neighbor of 11.14 in the worked example's r is called an
-  overload, where an exact Gaussian would fill 97% of the pixel.
 - **Should `-` begin a number?** It steps the field, so typing -1.46 enters 1.46, and isn't refused.
   No field takes a negative number. To refuse one, stepping would need another key.
 
@@ -27,6 +12,8 @@
 5. If no plan can give that quality, I'm told so plainly, and never when one could.
 6. No plan takes longer than it has to.
 7. I'm never told that a request fits my award when it's too long or lacks a filter.
+8. Wherever the noise panel or the request promises an S/N that the neighbor could spoil, it gives
+   the clear distance, and never understates it.
 
 ## Other rules
 - Seeing and airmass are ranges, whose ends may be entered in either order. Seeing is the width of
@@ -34,10 +21,19 @@
 - The detector's limit is judged with no cloud, whatever is entered, since cloud may clear.
 - The sky's brightness depends only on the filter and the moon.
 - Stars are Gaussians, and the target is measured in a circle with a radius of one image width.
+- The neighbor's light isn't counted as noise, and there's no field for its separation. Instead a
+  planned filter has a clear distance of w × (1 + √(log₂K / 4)), rounded up to 0.1 arcsec. Here w is
+  the filter's image width at the softest seeing, and K = 10 × goal × 10^(0.4 × (target − neighbor)).
+  With no neighbor, or K at most 1, it has none, and nothing is said of distance for that filter.
+- For the detector's limit, the neighbor lies on top of the target, and the whole of the fullest
+  pixel is as bright as the star's center. That overstates it by 4% at a seeing of 0.7 and up to 25%
+  at 0.3, which shortens exposures and refuses a few goals.
 - Extinction is rounded to 0.01 mag and the circle to whole pixels, each to the safe side, so a plan
   may be a little longer than exact physics would need.
 - A goal is unreachable if 1 s overloads the detector, if the flat field's error alone forbids it,
   or if 999 exposures, the sequencer's most for a filter, can't reach it.
+- An unreachable filter gets no exposures, and leaves the request incomplete. The rest are planned.
+- A request that overruns the award isn't trimmed. It says how far over it is.
 - An overload is blamed on the brighter star, or on the neighbor in a tie. If it takes the light of
   both, it's blamed on both.
 - A lower goal, more points, softer seeing or a better sky is advised only if it can get past the

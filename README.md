@@ -4,6 +4,7 @@ A full-screen observing form for Kestrel, an invented imager on a 2.5 m telescop
 target, its brightest neighbor, the sky that you expect and the signal-to-noise ratio (S/N) that you
 need in each filter. The form chooses the quickest exposures that reach it without overloading the
 detector, shows which noise dominates, and compares the sequence's length with the time awarded.
+A request has one acquisition however long it is, so it isn't split into nights.
 
     stet build
     tmp/main                  # prints the operator's request when you press q
@@ -58,7 +59,7 @@ verdict as values, before any of those is put into words.
 
 That model leaves the neighbor's light out of the noise, so a neighbor within about three seeing
 widths gives a lower S/N than is promised. It also overstates the fullest pixel, so "sooner" and
-"unreachable" are judged with that margin. NOTES.md has the figures for both.
+"unreachable" are judged with that margin. NOTES.md has the figures for that.
 
 ## What's only tested
 - The tables, and turning magnitudes and the sky into those rates and widths. The rates are compared
