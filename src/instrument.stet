@@ -5,6 +5,9 @@ pub const title = "Kestrel imager, 2.5 m telescope"
 // Magnitudes, arcseconds and airmasses are all given to two places.
 pub type Hundredths = Decimal(2)
 
+// An S/N or a clear distance is shown to one place.
+pub type Tenths = Decimal(1)
+
 // - `zero_point` is the magnitude that gives one electron a second, above the atmosphere.
 // - `extinction` is the magnitudes lost for each airmass.
 // - `blur_percent` is the width of a star's image, as a percentage of its width in r.

@@ -1,12 +1,10 @@
 // The words and figures that the screen and the printed request share.
 import ./form { Form }
-import ./instrument { Filter }
+import ./instrument { Filter, Tenths }
 import ./noise { Aperture, Budget, Exposures }
 import ./plan { Obstacle }
 import ./request { Request }
 import ./saturation
-
-type Tenths = Decimal(1)
 
 pub fn clock(seconds: Int) -> Text {
   require seconds >= 0
