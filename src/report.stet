@@ -1,5 +1,6 @@
 // The finished request, as plain text for the operator.
 import unicode
+import ./clearance
 import ./form { Form }
 import ./instrument { Filter }
 import ./request { Action, Expense, Request }
@@ -7,7 +8,7 @@ import ./wording { clock }
 
 pub fn text(planned: Request) -> Text {
   var sections: List<Text> = [heading(planned), setup(planned.form)]
-  if planned.verdict() is not :empty { sections.push(estimates(planned)) }
+  if planned.verdict() is not :empty { sections.push(estimates(planned) + distances(planned)) }
   if not planned.runs.is_empty() { sections.append([sequence(planned), expenses(planned)]) }
   sections.join("\n")
 }
@@ -71,6 +72,19 @@ fn outcome(planned: Request, filter: Filter) -> List<Text> {
     wording.peak(planned.form, filter, run.exposures),
     budget.dominant().title,
   ]
+}
+
+fn distances(planned: Request) -> Text {
+  var lines = ""
+  for run in planned.runs {
+    distance = clearance.distance(planned.form, run.filter) else continue
+    name = run.filter.name
+    lines.add(
+      "Clear distance in {name}: the S/N needs the neighbor at least {distance} arcsec away.\n"
+    )
+  }
+
+  lines
 }
 
 fn sequence(planned: Request) -> Text {

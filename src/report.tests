@@ -30,6 +30,9 @@ test "a whole request" {
     r        23.50     15.20    20  20.1   17703    880   92%  sky
     i        23.10     14.90    15  15.0   13129    870  100%  sky
     z        22.90      9.00    20     -       -      -     -  unreachable
+    Clear distance in g: the S/N needs the neighbor at least 3.7 arcsec away.
+    Clear distance in r: the S/N needs the neighbor at least 3.5 arcsec away.
+    Clear distance in i: the S/N needs the neighbor at least 3.4 arcsec away.
 
     Step    Start    Takes  Action
        1  0:00:00  0:05:00  Acquire the target and a guide star
@@ -148,6 +151,35 @@ test "each wanted filter has a row, with what was entered and what its plan give
       }
     }
   }
+}
+
+// Each filter that's given a clear distance, with that distance.
+fn printed_distances(asked: Form) -> List<Text> {
+  printed(Request(asked)).filter_map(line => match line.words().list() {
+    ["Clear", "distance", "in", filter, .., distance, "arcsec", "away."] => "{filter} {distance}"
+    else => none
+  })
+}
+
+test "a filter that has no clear distance leaves the others theirs" {
+  var asked = Form {}
+  asked.bands[2].neighbor = each(30, none, 5)
+  expect printed_distances(asked) == ["g: 3.7", "i: 3.4"]
+}
+
+test "with no neighbor in the filters that are planned, nothing is said of distance" {
+  var asked = Form {}
+  for at in 1..=3 { asked.bands[at].neighbor = none }
+  expect not ["distance", "away"].any(word => text(Request(asked)).contains(word))
+}
+
+test "just the planned filters are given their clear distances" (sample: Sample) {
+  asked = sample.form()
+  planned = Filter.all.filter(
+    filter => asked.band(filter).is_wanted and plan.choose(asked, filter) is :exposures(_)
+  )
+  expect printed_distances(asked)
+    == planned.filter_map(filter => "{filter.name}: {try clearance.distance(asked, filter)}")
 }
 
 fn read_number(shown: Str) -> Int { shown.to_int() else panic("that isn't a number") }

@@ -331,6 +331,16 @@ test "the request has a page, which scrolls to its end" {
   expect not after("r").shows("Total") and after("r" + down.repeat(30)).shows("Total")
 }
 
+test "the request's page gives the clear distances below the S/N, each on one line" {
+  for (filter, distance) in [("g", "3.7"), ("r", "3.5"), ("i", "3.4")] {
+    expect after("r")
+      .shows("in {filter}: the S/N needs the neighbor at least {distance} arcsec away.")
+  }
+
+  soft = Form { sky: Sky { seeing_to: 5 } }
+  expect after("r" + down.repeat(9), asked: soft).shows("neighbor at least 15.9 arcsec away.")
+}
+
 test "an unreachable filter's row isn't wrapped on the request's page" {
   expect after("{right}9\rr").shows("-  unreachable")
 }

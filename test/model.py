@@ -124,12 +124,26 @@ def judge_estimates(form, printed, name, seconds, count):
     assert peak <= 100 * seconds * peak_rate(form, name, cautious_share) / LIMIT + 1
 
 
+def clear_distance(form, name):
+    """In tenths of an arcsecond, before it's rounded up."""
+    target, neighbor, goal = form["bands"][name]
+    k = 0 if neighbor is None else 10 * goal * 10 ** (0.4 * (target - neighbor))
+    return 10 * max(form["seeing"]) * FILTERS[name][2] * (1 + math.sqrt(math.log2(k) / 4)) if k > 1 else None
+
+
+def judge_distances(form, printed, planned):
+    expected = [(name, f"{math.ceil(tenths) / 10:.1f}") for name in planned if (tenths := clear_distance(form, name))]
+    assert re.findall(r"in (\w): the S/N needs the neighbor at least (\S+) arcsec away", printed) == expected
+    assert printed.count("distance") == len(expected)
+
+
 def judge(form, printed, seen):
     judge_setup(form, printed)
     points = POINTS[form["pattern"]]
     overhead = READOUTS[form["readout"]][1] + (8 if points > 1 else 0)
     runs = {name: (int(count), int(seconds))
             for name, count, seconds in re.findall(r"to filter (\w)\n.*Expose (\d+) × (\d+) s", printed)}
+    judge_distances(form, printed, runs)
     total = 300 if runs else 0
     for name, (_, _, goal) in form["bands"].items():
         assert (name in runs) != (f"S/N {goal} can't be reached in {name}" in printed)
