@@ -18,6 +18,11 @@ It opens with a worked example, and needs a terminal of 80 by 24 to show everyth
     │ g  yes  24.10   15.90    20    │   24 × 85 s   20.0    0:54:00  sky          │
     │ r  yes  23.50   15.20    20    │   36 × 38 s   20.1    0:52:48  sky          │
 
+The S/N holds only if the neighbor is far enough away. The noise panel and the request give that
+*clear distance* for each planned filter whose neighbor could spoil it. From there on, the
+neighbor's light in the measuring circle is at most a tenth of the error that the goal allows. That
+has a limit: stars are taken as Gaussians, and real ones have wider wings, so leave more room.
+
 | Key | What it does |
 |-|-|
 | Arrows, Tab, Shift-Tab | Move between fields |
@@ -57,13 +62,15 @@ The proofs start from the instrument's tables, the rates of light, the widths of
 Gaussian's share of a pixel or a circle, as the program has them. They stop at the plans, steps and
 verdict as values, before any of those is put into words.
 
-That model leaves the neighbor's light out of the noise, so a neighbor within about three seeing
-widths gives a lower S/N than is promised. It also overstates the fullest pixel, so "sooner" and
-"unreachable" are judged with that margin. NOTES.md has the figures for that.
+That model leaves the neighbor's light out of the noise, so a neighbor inside the clear distance
+can give a lower S/N than is promised. It also overstates the fullest pixel, so "sooner" and
+"unreachable" are judged with that margin. NOTES.md has its size.
 
 ## What's only tested
 - The tables, and turning magnitudes and the sky into those rates and widths. The rates are compared
   with floating point, to see that they err to the safe side, and by no more than 0.01 mag.
+- The clear distance, and that the noise panel and the request give it. For generated forms, the
+  neighbor's light at that distance is summed over the circle, to see that it's faint enough.
 - The S/N, signal, noise shares, peak percentage and cycles that are shown, which star is blamed for
   an overload, the advice for an unreachable goal, and how the total is divided among the expenses.
 - The printed request and the screen. For generated forms, the tests compare the setup and each
@@ -82,6 +89,7 @@ A number is checked against its field's range when it's entered, and refused if 
 | instrument, form | The instrument's tables, and what the astronomer enters |
 | light, saturation, noise | Rates of light, the longest safe exposure, and signal and noise |
 | noise_proofs | Why a plan for the poorest conditions is enough for all the others |
+| clearance | How far away the neighbor has to be |
 | plan, request | One filter's exposures, and the whole sequence with its verdict |
 | wording, report, handbook | Shared phrases, the operator's request and the page of tables |
 | advice | What to try when a goal is unreachable |

@@ -2,6 +2,7 @@
 import extra/term_ui as ui
 import extra/tui { Run, Style }
 import ./advice
+import ./clearance
 import ./form { Form }
 import ./instrument { Filter }
 import ./noise { Budget, Exposures, Source }
@@ -14,21 +15,27 @@ pub const height = 7
 const bar_width = 20
 
 pub fn show(asked: Form, filter: Filter) {
-  ui.panel(
-    "Noise in {filter.name}, by share of the variance",
-    height: :fixed(height),
-    padding: (1, 0),
-    () => {
-      if not asked.band(filter).is_wanted {
-        return ui.text("Filter {filter.name} isn't in the request. Set Use to yes to plan it.")
-      }
+  title = "Noise in {filter.name}, by share of the variance"
+  if not asked.band(filter).is_wanted {
+    notice = "Filter {filter.name} isn't in the request. Set Use to yes to plan it."
+    return panel(title, () => ui.text(notice))
+  }
 
-      match plan.choose(asked, filter) {
-        :exposures(taken) => breakdown(asked, filter, taken)
-        :unreachable(obstacle) => explanation(asked, filter, obstacle)
-      }
-    },
-  )
+  match plan.choose(asked, filter) {
+    :exposures(taken) =>
+      panel(title + condition(asked, filter), () => breakdown(asked, filter, taken))
+    :unreachable(obstacle) => panel(title, () => explanation(asked, filter, obstacle))
+  }
+}
+
+fn panel(title: Str, contents: fn()) {
+  ui.panel(title, height: :fixed(height), padding: (1, 0), contents)
+}
+
+// The clear distance goes in the title, since a screen of 24 rows has no other room for it.
+fn condition(asked: Form, filter: Filter) -> Text {
+  distance = clearance.distance(asked, filter) else return ""
+  ". Neighbor must be ≥ {distance} arcsec away"
 }
 
 fn breakdown(asked: Form, filter: Filter, taken: Exposures) {

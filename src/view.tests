@@ -1,4 +1,5 @@
 // A Session runs the view with no terminal.
+import ./clearance
 import ./form { Band, Form, Sky }
 import ./instrument { Filter, Hundredths }
 import ./noise { Source }
@@ -120,7 +121,7 @@ test "the whole form" {
     │ i  yes  23.10   14.90    15    │   24 × 40 s   15.0    0:36:00  sky          │
     │ z  no   22.90   14.80    10    │                                             │
     ╰──────────────────────────────────────────────────────────────────────────────╯
-    ╭ Noise in r, by share of the variance ────────────────────────────────────────╮
+    ╭ Noise in r, by share of the variance. Neighbor must be ≥ 3.5 arcsec away ────╮
     │ target       ····················   2%   Signal      17703 e-                │
     │ sky          ██████████████████··  89%   Noise       880 e-                  │
     │ dark current ····················   0%   Peak pixel  92% of the limit        │
@@ -219,6 +220,27 @@ test "the noise panel's figures are those of the cursor's filter" (sample: Sampl
         :too_faint(most) => "would be {wording.budget(asked, filter, most).dominant().title}."
       })
     }
+  }
+}
+
+test "the noise panel's clear distance follows the neighbor" {
+  expect after("{right}23.5\r").shows("Neighbor must be ≥ 2.7 arcsec away")
+  expect after("{right}29\r").shows("Neighbor must be ≥ 1.5 arcsec away")
+  expect not after(right + each("30\r", delete, "5\r")).shows("away")
+  expect after("", asked: Form { sky: Sky { seeing_to: 5 } }).shows("≥ 15.9 arcsec away")
+}
+
+test "the noise panel gives a clear distance just for a planned filter that has one" (
+  sample: Sample,
+  filter: Filter,
+) {
+  asked = sample.form()
+  screen = after(up.repeat(2) + down.repeat(Int(filter)), asked: asked)
+  is_planned = asked.band(filter).is_wanted and plan.choose(asked, filter) is :exposures(_)
+  if is_planned and clearance.distance(asked, filter) is some(distance) {
+    expect screen.shows("Neighbor must be ≥ {distance} arcsec away")
+  } else {
+    expect not screen.shows("away")
   }
 }
 
