@@ -22,7 +22,13 @@ const to_name: Text = up.repeat(6) + left
 data Screen { state: App, frame: tui.Frame, has_quit: Bool }
 
 fn after(typed: Str, size: (Int, Int) = (80, 24), asked: Form = Form {}) -> Screen {
-  var state = App.new(asked), session = ui.Session.new(size)
+  press(App.new(asked), typed, size)
+}
+
+fn Screen.then(self, typed: Str) -> Screen { press(@state, typed, (80, 24)) }
+
+fn press(take before: App, typed: Str, size: (Int, Int)) -> Screen {
+  var state = before, session = ui.Session.new(size)
   session.send_keys(typed, uses_alt: false)
   frame = session.render((edit provider) => with ui.View = edit provider { show(edit state) })
   Screen { state, frame, has_quit: session.has_quit() }
@@ -310,9 +316,23 @@ test "only a request that fits is green, and only the main noise stands out" {
   expect after("").color_of("readout      █") == :usual
 }
 
-test "the noise panel follows the cursor, and stays when that leaves the filters" {
+test "in a filter's row, the noise panel is for that filter" {
   expect after(down).shows("Noise in i")
-  expect after(to_name).shows("Filter u isn't in the request")
+  expect after(up.repeat(2)).shows("Filter u isn't in the request")
+}
+
+test "in the upper fields, the noise panel is for the filter that was last changed" {
+  expect after(up.repeat(5)).shows("Noise in r")
+
+  at_moon = after("{down}{right}{right}16{up.repeat(5)}")
+  expect at_moon.state.field == :moon and at_moon.shows("Noise in i")
+  expect at_moon.then("{down.repeat(5)}{left} {up.repeat(5)}").shows("Noise in g")
+}
+
+test "in the upper fields, the noise panel says so if no filter is chosen" {
+  asked = Form { bands: [Band { is_wanted: false, target: 20, neighbor: none }; 5] }
+  screen = after(to_name, asked: asked)
+  expect screen.shows("No filter is chosen.") and not screen.shows("Noise in")
 }
 
 test "a short screen drops the noise panel, and a tiny one asks for room" {
