@@ -1,5 +1,6 @@
 // A Session runs the view with no terminal.
 import ./clearance
+import ./fields { Field }
 import ./form { Band, Form, Sky }
 import ./instrument { Filter, Hundredths }
 import ./noise { Source }
@@ -333,6 +334,50 @@ test "in the upper fields, the noise panel says so if no filter is chosen" {
   asked = Form { bands: [Band { is_wanted: false, target: 20, neighbor: none }; 5] }
   screen = after(to_name, asked: asked)
   expect screen.shows("No filter is chosen.") and not screen.shows("Noise in")
+}
+
+// What might be done in a field. Each of these leaves nothing half typed.
+table Edit | keys: Str {
+  look     | ""
+  reenter  | "\r\r"
+  set      | "16\r"
+  leave    | "17\t"
+  abandon  | "18\x1b"
+  refused  | "9999\r\x1b"
+  step     | "+"
+  delete   | "\x1b[3~"
+}
+
+type Column = Int where 0 <= it <= 4
+
+fn Screen.go_to(self, field: Field) -> Screen {
+  var state = @state
+  while state.field != field { state.move(:next) }
+  press(state, "", (80, 24))
+}
+
+test "in the upper fields, the noise panel is for the last filter changed, or the first wanted" (
+  wanted: [Bool; 5],
+  visits: [(Filter, Column, Edit); 4],
+) {
+  var asked = Form {}
+  for at, is_wanted in wanted { asked.bands[at].is_wanted = is_wanted }
+  var screen = after("", asked: asked), last_changed = Filter.r
+  for (row, column, action) in visits {
+    places: List<Field> = [:wanted(row), :target(row), :neighbor(row), :goal(row), :awarded]
+    before = screen.state.form
+    screen = screen.go_to(places[column]).then(action.keys).go_to(:moon)
+    now = screen.state.form
+    last_changed =
+      Filter.all.first_where(filter => now.band(filter) != before.band(filter)) else last_changed
+
+    choices = Filter.all.filter(filter => now.band(filter).is_wanted)
+    expect screen.shows(match choices {
+      [] => "No filter is chosen."
+      _ if choices.has(last_changed) => "Noise in {last_changed.name}"
+      [first, ..] => "Noise in {first.name}"
+    })
+  }
 }
 
 test "a short screen drops the noise panel, and a tiny one asks for room" {
