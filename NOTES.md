@@ -45,7 +45,10 @@
 - A number that's out of range, or needs more places than its field has, is refused and never
   rounded. Extra zeros are accepted, as in 23.500, but a goal can't have a decimal point.
 - A blank neighbor, whether it's typed or pasted, means that there's none.
-- The noise panel is for the filter whose row the cursor was last in, even if that isn't wanted.
+- In a filter's row, the noise panel is for that filter, even if it isn't wanted. In the upper
+  fields, it's for the filter in whose row a value was last changed, which is r at the start. If that
+  isn't wanted, it's for the first that is, and if none is, it says that no filter is chosen.
+  Entering the value that's already there, or one that's refused, changes nothing.
 - S/N is shown rounded down, and the peak pixel rounded up.
 - Nothing is saved between runs. `q` exits with 0 whatever the verdict, which heads the request.
 - Below 24 rows the noise panel is dropped, and below 80 by 17 the form asks for more room and

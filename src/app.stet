@@ -1,7 +1,7 @@
 // The state of the interface, and what the astronomer can do to it. This knows nothing of the
 // screen or of which key does what.
 import unicode
-import ./fields { Direction, Field }
+import ./fields { Direction, Field, Refused }
 import ./form { Form }
 import ./instrument { Filter }
 
@@ -27,8 +27,8 @@ pub type App {
   pub page: Page = :form,
   pub readonly form: Form = Form {},
   pub readonly field: Field = :target(:r),
-  // The filter whose row the cursor was last in.
-  pub readonly filter: Filter = :r,
+  // The filter in whose row a value was last changed.
+  last_changed: Filter = :r,
   // What's being typed. It isn't part of the form until it's accepted.
   pub readonly draft: Text? = none,
   // Whether the last thing that was tried on this field was refused.
@@ -36,6 +36,21 @@ pub type App {
 }
 
 pub fn App.new(form: Form = Form {}) -> App { App { form } }
+
+// The filter whose noise is shown.
+pub fn App.watched_filter(self) -> Filter? {
+  // Away from the filters' rows, it's one that's wanted, if any is.
+  claim if @field.filter() is none {
+    match result {
+      some(filter) => @form.band(filter).is_wanted
+      none => every filter in Filter.all { not @form.band(filter).is_wanted }
+    }
+  }
+
+  if @field.filter() is some(filter) { return filter }
+  if @form.band(@last_changed).is_wanted { return @last_changed }
+  Filter.all.first_where(filter => @form.band(filter).is_wanted)
+}
 
 // The first thing that's typed replaces the field's value.
 pub fn App.type_text(edit self, text: Str) {
@@ -75,32 +90,41 @@ pub fn App.cancel(edit self) {
 // Only the name and a neighbor may be blank.
 pub fn App.clear(edit self) {
   @cancel()
-  @field.enter(edit @form, "") catch _ { @is_refused = true }
+  @change((field, edit asked) => field.enter(edit asked, ""))
 }
 
 pub fn App.nudge(edit self, direction: Direction) {
-  @is_refused = false
-  @field.nudge(edit @form, direction) catch _ { @is_refused = true }
+  @change((field, edit asked) => field.nudge(edit asked, direction))
 }
 
 // The cursor stays on a draft that's refused, so that it's never dropped unnoticed.
 pub fn App.move(edit self, move: Move) {
   if not @accept() { return }
   @field = beside(@field, move)
-  if @field.filter() is some(filter) { @filter = filter }
 }
 
 // Returns false if there's a draft that the field can't hold.
 fn App.accept(edit self) -> Bool {
-  if @draft is some(typed) {
-    @field.enter(edit @form, typed) catch _ {
-      @is_refused = true
-      return false
-    }
+  if copy @draft is some(typed) {
+    @change((field, edit asked) => field.enter(edit asked, typed))
+    if @is_refused { return false }
   }
 
   @cancel()
   true
+}
+
+// Tries an edit of the cursor's field, and notes whether it was refused or changed a filter.
+fn App.change(edit self, attempt: fn(Field, edit Form) fails Refused) {
+  var changed = @form
+  attempt(@field, edit changed) catch _ {
+    @is_refused = true
+    return
+  }
+
+  if changed != @form and @field.filter() is some(filter) { @last_changed = filter }
+  @form = changed
+  @is_refused = false
 }
 
 // The arrows stop at the edges. Next and previous go around the whole form.

@@ -23,7 +23,9 @@ pub fn show(state: App, rows: Int) {
   })
 
   ui.panel("Filters", padding: (1, 0), () => filters(state))
-  if rows >= rows_needed + noise_panel.height { noise_panel.show(state.form, state.filter) }
+  if rows >= rows_needed + noise_panel.height {
+    noise_panel.show(state.form, state.watched_filter())
+  }
 }
 
 fn observation(state: App) {

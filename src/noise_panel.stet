@@ -14,7 +14,8 @@ pub const height = 7
 
 const bar_width = 20
 
-pub fn show(asked: Form, filter: Filter) {
+pub fn show(asked: Form, watched: Filter?) {
+  filter = watched else return panel("Noise", () => ui.text("No filter is chosen."))
   title = "Noise in {filter.name}, by share of the variance"
   if not asked.band(filter).is_wanted {
     notice = "Filter {filter.name} isn't in the request. Set Use to yes to plan it."
