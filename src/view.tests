@@ -79,6 +79,38 @@ test "single keys step numbers and choices" {
   expect after("{left}5").state.draft is none
 }
 
+test "a negative number is refused, and the step that its sign took is undone" {
+  (keys, typed, value) = each(
+    (right, "-1.46", "15.20"),
+    (right, "-.5", "15.20"),
+    (right + delete, "-1.46", "none"),
+    (right + up.repeat(3), "-0.5", "0.00"),
+  )
+
+  screen = after("{keys}{typed}\r")
+  expect screen.shows("Refused") and screen.selection() == "{typed}_"
+  expect screen.then(escape).selection() == value
+  expect after(keys + typed + escape).selection() == value
+}
+
+test "a minus still steps, and only the last is taken for a sign" {
+  expect after("{right}--").selection() == "15.00"
+  expect after("{right}-{right}{left}14\r").selection() == "14.00"
+  expect after("{right}--1").selection() == "-1_"
+  expect after("{right}--1{escape}").selection() == "15.10"
+}
+
+test "a minus is a step for good once any other key follows it" {
+  between = each("x", " ", "=-x", "\x1b[H", "\x01", escape, "r{escape}", "t{escape}")
+  screen = after("{right}-").then(between).then("14")
+  expect screen.selection() == "14_" and screen.then(escape).selection() == "15.10"
+}
+
+test "a minus on a choice is only a step" {
+  screen = after("{left}-1")
+  expect screen.selection() == "no" and screen.state.draft is none
+}
+
 test "letters in a name aren't commands" {
   screen = after("{to_name}quasar Ω-1\r")
   expect screen.state.form.name == "quasar Ω-1" and not screen.has_quit
