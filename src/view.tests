@@ -412,6 +412,37 @@ test "in the upper fields, the noise panel is for the last filter changed, or th
   }
 }
 
+table Sign | text: Str {
+  unsigned | ""
+  minus    | "-"
+  plus     | "+"
+}
+
+type Numeral = Int where 0 <= it <= 120
+
+test "a number that's typed is entered as typed, or leaves everything as it was" (
+  sample: Sample,
+  field: Field,
+  sign: Sign,
+  whole: Numeral?,
+  fraction: Numeral?,
+) {
+  if field.kind() is not :number or (whole is none and fraction is none) { return }
+  typed =
+    sign.text + (whole.map(part => "{part}") else "") + (fraction.map(part => ".{part}") else "")
+  start = after("", asked: sample.form()).go_to(field)
+  expect start.then(typed + escape).state == start.state
+
+  // A paste arrives whole, so no part of it can be mistaken for a command.
+  entered = start.then("{typed}\r")
+  expect entered.state == start.then("\x1b[200~{typed}\x1b[201~\r").state
+  if entered.shows("Refused") {
+    expect entered.state.form == start.state.form and entered.then(escape).state == start.state
+  } else {
+    expect field.value(entered.state.form).to_float() == typed.to_float()
+  }
+}
+
 test "a short screen drops the noise panel, and a tiny one asks for room" {
   short = after("", (80, 17))
   expect short.shows("36 × 38 s") and short.shows("FITS") and not short.shows("Noise in")
