@@ -1,8 +1,9 @@
 # Notes
 
 ## Open questions
-- **Should `-` begin a number?** It steps the field, so typing -1.46 enters 1.46, and isn't refused.
-  No field takes a negative number. To refuse one, stepping would need another key.
+- **Is `+` a sign too?** The ticket names only `-`, but typing +99 would be refused with the field
+  already stepped, which breaks rule 9. So it's treated as `-` is. The cost is that a step by `+` is
+  lost if a number is begun straight after it and then given up.
 
 ## Rules that must always hold
 1. No exposure overloads the detector, even in the sharpest, clearest conditions that I entered.
@@ -14,6 +15,7 @@
 7. I'm never told that a request fits my award when it's too long or lacks a filter.
 8. Wherever the noise panel or the request promises an S/N that the neighbor could spoil, it gives
    the clear distance, and never understates it.
+9. A number that I type is entered as typed, or refused with the form as it was before I began.
 
 ## Other rules
 - Seeing and airmass are ranges, whose ends may be entered in either order. Seeing is the width of
@@ -44,6 +46,9 @@
   costs an offset back to its first point. A request with no exposures has no acquisition.
 - A number that's out of range, or needs more places than its field has, is refused and never
   rounded. Extra zeros are accepted, as in 23.500, but a goal can't have a decimal point.
+- `-` and `+` step a field. If the very next key on a number field is a digit or a point, or a paste
+  that begins with one, that one step is undone, and the number begins with the sign. It's then
+  judged like any other, so -0 is 0. A step that's undone doesn't count as changing a filter.
 - A blank neighbor, whether it's typed or pasted, means that there's none.
 - In a filter's row, the noise panel is for that filter, even if it isn't wanted. In the upper
   fields, it's for the filter in whose row a value was last changed, which is r at the start. If that

@@ -27,7 +27,7 @@ has a limit: stars are taken as Gaussians, and real ones have wider wings, so le
 |-|-|
 | Arrows, Tab, Shift-Tab | Move between fields |
 | Digits, then Enter | Replace a number. Esc cancels, and Enter or Backspace edits the one that's there |
-| `+`, `-`, Space | Step a number or a choice. Space is only for choices |
+| `+`, `-`, Space | Step a number or a choice. Space is only for choices. Just before a digit or a point, `+` or `-` is the number's sign instead |
 | Delete | Say that there's no neighbor, or clear the name |
 | `r`, `t`, Esc | Show the operator's request, the instrument's tables, or the form again |
 | `q` | Print the request and quit. Ctrl-C quits without it |

@@ -23,6 +23,9 @@ pub type Move = up | down | left | right | next | previous
 
 pub type Page = form | request | tables
 
+// A step whose key may turn out to be a number's sign, with what it takes to undo it.
+type SignStep { sign: Text, form: Form, last_changed: Filter }
+
 pub type App {
   pub page: Page = :form,
   pub readonly form: Form = Form {},
@@ -33,6 +36,8 @@ pub type App {
   pub readonly draft: Text? = none,
   // Whether the last thing that was tried on this field was refused.
   pub readonly is_refused: Bool = false,
+  // This lasts only until the next key.
+  sign_step: SignStep? = none,
 }
 
 pub fn App.new(form: Form = Form {}) -> App { App { form } }
@@ -52,9 +57,16 @@ pub fn App.watched_filter(self) -> Filter? {
   Filter.all.first_where(filter => @form.band(filter).is_wanted)
 }
 
-// The first thing that's typed replaces the field's value.
+// The first thing that's typed replaces the field's value. If a sign has just stepped that value,
+// the step is undone and the text follows the sign.
 pub fn App.type_text(edit self, text: Str) {
   if @field.kind() is :choice { return }
+  if @sign_step.take() is some(step) {
+    @form = step.form
+    @last_changed = step.last_changed
+    @draft = step.sign
+  }
+
   var typed: Text = @draft else ""
   for char in text.chars {
     typed.push_char(if char.is_unsafe_to_print() { ' ' } else { char })
@@ -96,6 +108,19 @@ pub fn App.clear(edit self) {
 pub fn App.nudge(edit self, direction: Direction) {
   @change((field, edit asked) => field.nudge(edit asked, direction))
 }
+
+// Steps the field for a key that could also begin a number.
+pub fn App.nudge_by_sign(edit self, direction: Direction) {
+  if @field.kind() is :number {
+    sign = if direction is :up { "+" } else { "-" }
+    @sign_step = SignStep { sign, form: @form, last_changed: @last_changed }
+  }
+
+  @nudge(direction)
+}
+
+// The sign began no number, so its step stands.
+pub fn App.keep_step(edit self) { @sign_step = none }
 
 // The cursor stays on a draft that's refused, so that it's never dropped unnoticed.
 pub fn App.move(edit self, move: Move) {

@@ -23,15 +23,30 @@ pub fn edit_form(edit state: App, event: Event) -> Bool {
   true
 }
 
+// Only a digit or a point makes a sign of the + or - before it. This has to see every key first,
+// whatever page is shown.
+pub fn settle_step(edit state: App, event: Event) {
+  first = match event {
+    :key(:char(char), :plain) => char
+    :paste(text) => text.chars.first()
+    else => none
+  }
+
+  if not (first is some(char) and begins_number(char)) { state.keep_step() }
+}
+
+fn begins_number(char: Char) -> Bool { char is '0'..='9' | '.' }
+
 // Whether letters are text just now, and not commands. A target may well be called "quasar".
 pub fn takes_letters(state: App) -> Bool { state.draft is not none or state.field.kind() is :words }
 
 fn press_char(edit state: App, char: Char) -> Bool {
   match char {
     _ if takes_letters(state) => state.type_text("{char}")
-    '0'..='9' | '.' => state.type_text("{char}")
-    '+' | '=' => state.nudge(:up)
-    '-' => state.nudge(:down)
+    _ if begins_number(char) => state.type_text("{char}")
+    '+' => state.nudge_by_sign(:up)
+    '-' => state.nudge_by_sign(:down)
+    '=' => state.nudge(:up)
     ' ' if state.field.kind() is :choice => state.nudge(:up)
     else => return false
   }

@@ -15,6 +15,11 @@ const rows_needed = form_page.rows_needed + footer_rows
 
 // This runs several times for each key, so the state changes only inside a handler.
 pub fn show(edit state: App) {
+  ui.intercept_keys(event => {
+    keys.settle_step(edit state, event)
+    false
+  })
+
   ui.with_size((columns, rows) => show_at_size(edit state, columns, rows))
 }
 

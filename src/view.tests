@@ -106,6 +106,20 @@ test "a minus is a step for good once any other key follows it" {
   expect screen.selection() == "14_" and screen.then(escape).selection() == "15.10"
 }
 
+test "a minus is a step for good after a visit to another page, even from a hidden form" {
+  away = press(after("{right}-").state, "r", (79, 24))
+  expect away.then("{escape}14").selection() == "14_"
+}
+
+test "a plus that begins a number is its sign too" {
+  expect after("{right}+14\r").selection() == "14.00"
+  expect after("{right}+99\r{escape}").selection() == "15.20"
+}
+
+test "a number that's pasted after a minus is negative" {
+  expect after("{right}-\x1b[200~1.46\x1b[201~").selection() == "-1.46_"
+}
+
 test "a minus on a choice is only a step" {
   screen = after("{left}-1")
   expect screen.selection() == "no" and screen.state.draft is none
