@@ -67,6 +67,13 @@ test "a value that's refused stays to be corrected, and the range is shown" {
   expect not after("99\r{backspace}\r").shows("Refused")
 }
 
+test "a goal may have zeros after its point, but no fraction" {
+  expect after("{right}{right}25.0\r").selection() == "25"
+
+  screen = after("{right}{right}25.5\r")
+  expect screen.shows("Refused") and screen.state.form == Form {}
+}
+
 test "Delete removes a neighbor, but not a target" {
   expect after(right + delete).state.form.band(:r).neighbor is none
   expect after(right + delete).selection() == "none"
