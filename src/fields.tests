@@ -37,6 +37,18 @@ test "a number is never rounded or guessed at" {
   expect after_entering(:target(:r), text) is none and after_entering(:goal(:r), text) is none
 }
 
+test "zeros after the point never change a number, and a digit too many is always refused" (
+  from: Form,
+  field: Field,
+  zeros: u8,
+) {
+  shown = field.value(from)
+  if field.kind() is not :number or shown.is_empty() { return }
+  padded = (if shown.contains(".") { shown } else { "{shown}." }) + "0".repeat(zeros)
+  expect after_entering(field, padded) == shown
+  expect after_entering(field, "{padded}1") is none
+}
+
 expect after_entering(:target(:r), " 21.5 ") == "21.50"
 expect after_entering(:neighbor(:r), "") == ""
 
