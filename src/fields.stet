@@ -106,13 +106,19 @@ pub fn Field.enter(self, edit asked: Form, typed: Str) {
       asked.bands[Int(filter)].neighbor = star
     }
     :goal(filter) => {
-      whole = text.to_int() else fail Refused {}
-      asked.bands[Int(filter)].goal = Goal.of(whole) else fail Refused {}
+      asked.bands[Int(filter)].goal = Goal.of(whole_number(text)) else fail Refused {}
     }
   }
 }
 
 fn number(text: Str) -> Hundredths { Hundredths.read(text) else fail Refused {} }
+
+// This may have a point, with only zeros after it.
+fn whole_number(text: Str) -> Int {
+  (whole, fraction) = text.cut('.')
+  if fraction is some(digits) and digits.bytes.any(digit => digit != '0') { fail Refused {} }
+  whole.to_int() else fail Refused {}
+}
 
 pub type Direction = up | down
 
