@@ -516,6 +516,18 @@ test "an unreachable filter's row isn't wrapped on the request's page" {
   expect after("{right}9\rr").shows("-  unreachable")
 }
 
+test "an unreachable filter's row isn't wrapped beside seven digits of noise" {
+  var asked = Form { pattern: :grid, sky: Sky { seeing_from: 5, seeing_to: 5, moon: :bright } }
+  asked.bands[1] = Band { target: 17.5, neighbor: none, goal: 299 }
+  asked.bands[2].neighbor = 5
+  asked.bands[3].is_wanted = false
+  rows = after("r", asked: asked).frame.text().lines().map(line => line.trim_prefix("│").trim())
+  expect rows.any(
+    row => row.starts_with("g ") and row.contains("299.0") and row.contains("1512940")
+  )
+  expect rows.any(row => row.starts_with("r ") and row.contains("unreachable"))
+}
+
 test "the instrument's tables fit on a standard screen" {
   screen = after("t")
   expect screen.shows("90,000 e-") and screen.shows("8 s after each exposure, except in a stare")
