@@ -528,6 +528,36 @@ test "an unreachable filter's row isn't wrapped beside seven digits of noise" {
   expect rows.any(row => row.starts_with("r ") and row.contains("unreachable"))
 }
 
+// Checks the table's headings and each filter's row, and returns the width of the widest.
+fn expect_whole_rows(asked: Form) -> Int {
+  lines = report.text(Request(asked)).lines().map(line => "{line}")
+  top = lines.find_where(line => line.starts_with("Filter  ")) else return 0
+  rows = lines[top..top + 2 + asked.bands.count(band => band.is_wanted)]
+  screen = after("r" + down.repeat(top), asked: asked)
+  for row in rows { expect screen.shows(row) }
+  rows.map(row => row.size).max() else 0
+}
+
+test "each filter's row is one line of the request's page" (sample: Sample) {
+  _ = expect_whole_rows(sample.form())
+}
+
+// The figures are widest in the softest, brightest sky, with a goal just under the flat field's
+// ceiling. A pixel's limit, in the widest circle and the most exposures, keeps the noise to seven
+// digits and the signal to ten, which makes a row of 77.
+test "so is a row with the widest figures" {
+  sky = Sky { seeing_from: 5, seeing_to: 5, moon: :bright }
+  var widest = 0
+  for tenths in 160..=190 {
+    band = Band { target: Hundredths.units(tenths * 10), neighbor: none, goal: 299 }
+    dazzled = Band { ..band, neighbor: 0 }
+    asked = Form { pattern: :grid, sky, bands: [band, band, dazzled, band, band] }
+    widest = max(widest, expect_whole_rows(asked))
+  }
+
+  expect widest == 77
+}
+
 test "the instrument's tables fit on a standard screen" {
   screen = after("t")
   expect screen.shows("90,000 e-") and screen.shows("8 s after each exposure, except in a stare")
