@@ -58,3 +58,5 @@
 - Nothing is saved between runs. `q` exits with 0 whatever the verdict, which heads the request.
 - Below 24 rows the noise panel is dropped, and below 80 by 17 the form asks for more room and
   can't be edited.
+- At 80 columns, each filter's row of the request's page is one line. A page drops its margins when
+  a line needs the room. A sentence that's still too long wraps, as a step of over 100 hours may.

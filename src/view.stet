@@ -1,4 +1,5 @@
 // The whole screen: a page, and the lines below it.
+import unicode
 import extra/term_ui as ui
 import extra/tui { Style }
 import ./app { App }
@@ -28,8 +29,8 @@ fn show_at_size(edit state: App, columns: Size, rows: Size) {
   match state.page {
     :form if has_room => show_form(edit state, rows - footer_rows)
     :form => ask_for_room(state)
-    :request => show_text("Request for the operator", report.text(Request(state.form)))
-    :tables => show_text(instrument.title, handbook.text())
+    :request => show_text("Request for the operator", report.text(Request(state.form)), columns)
+    :tables => show_text(instrument.title, handbook.text(), columns)
   }
 
   ui.row(gap: 2, () => {
@@ -57,11 +58,14 @@ fn commands(edit state: App) {
   if ui.is_pressed(:char('q'), help: "print and quit") { ui.quit() }
 }
 
-fn show_text(title: Str, text: Str) {
+// The margins give way to a line that needs their room, as a filter's row with large figures does.
+fn show_text(title: Str, text: Str, columns: Size) {
+  room = columns - 5  // inside the borders, the margins and the scroll bar
+  margin = if text.lines().all(line => unicode.display_width(line) <= room) { 1 } else { 0 }
   ui.panel(
     title,
     height: :fill,
-    padding: (1, 0),
+    padding: (margin, 0),
     () => ui.scroll(title, () => ui.text(text.trim_end())),
   )
 }
