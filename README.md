@@ -58,6 +58,9 @@ And about the whole request:
   Otherwise it fits if it takes no longer than the award, and is too long if not.
 - Working out the plans, the steps, the times and the verdict can't overflow or panic.
 
+And about the screen: in the upper fields, the filter that's picked for the noise panel is one that's
+wanted, and none is picked only if none is wanted. Which one it is, and drawing it, are only tested.
+
 The proofs start from the instrument's tables, the rates of light, the widths of images and a
 Gaussian's share of a pixel or a circle, as the program has them. They stop at the plans, steps and
 verdict as values, before any of those is put into words.
@@ -76,7 +79,8 @@ can give a lower S/N than is promised. It also overstates the fullest pixel, so 
 - The printed request and the screen. For generated forms, the tests compare the setup and each
   filter's figures with what was entered and planned, and follow the printed steps as an operator
   would.
-- The keys, and that showing or printing a form doesn't panic.
+- The keys, and that showing or printing a form doesn't panic. Generated numbers, with and without
+  a sign, are typed key by key, to see that each is entered as typed or changes nothing.
 - All of it together: test/model.py types forms into the built program, and judges what it prints
   by a separate model.
 
