@@ -95,6 +95,7 @@ pub fn App.enter(edit self) {
 }
 
 pub fn App.cancel(edit self) {
+  @keep_step()
   @draft = none
   @is_refused = false
 }

@@ -118,6 +118,11 @@ test "a minus is a step for good after a visit to another page, even from a hidd
   expect away.then("{escape}14").selection() == "14_"
 }
 
+test "a sign never follows the cursor to another field" {
+  screen = after("+").go_to(:target(:i)).then("21")
+  expect screen.selection() == "21_" and screen.state.form.band(:r).target == 23.6
+}
+
 test "a plus that begins a number is its sign too" {
   expect after("{right}+14\r").selection() == "14.00"
   expect after("{right}+99\r{escape}").selection() == "15.20"
@@ -383,20 +388,25 @@ test "in the upper fields, the noise panel is for the filter that was last chang
   expect at_moon.then("{down.repeat(5)}{left} {up.repeat(5)}").shows("Noise in g")
 }
 
+test "a value that's changed and changed back has still been changed, but a sign's step hasn't" {
+  expect after("{down}{left}\r\r{to_name}").shows("Noise in i")
+  expect after("{down}-1{escape}{to_name}").shows("Noise in r")
+}
+
 test "in the upper fields, the noise panel says so if no filter is chosen" {
   asked = Form { bands: [Band { is_wanted: false, target: 20, neighbor: none }; 5] }
   screen = after(to_name, asked: asked)
   expect screen.shows("No filter is chosen.") and not screen.shows("Noise in")
 }
 
-// What might be done in a field. Each of these leaves nothing half typed.
+// What might be done in a field, with spaces between the keys. None leaves anything half typed.
 table Edit | keys: Str {
   look     | ""
-  reenter  | "\r\r"
-  set      | "16\r"
-  leave    | "17\t"
-  abandon  | "18\x1b"
-  refused  | "9999\r\x1b"
+  reenter  | "\r \r"
+  set      | "1 6 \r"
+  leave    | "1 7 \t"
+  abandon  | "1 8 \x1b"
+  refused  | "9 9 9 9 \r \x1b"
   step     | "+"
   delete   | "\x1b[3~"
 }
@@ -418,13 +428,17 @@ test "in the upper fields, the noise panel is for the last filter changed, or th
   var screen = after("", asked: asked), last_changed = Filter.r
   for (row, column, action) in visits {
     places: List<Field> = [:wanted(row), :target(row), :neighbor(row), :goal(row), :awarded]
-    before = screen.state.form
-    screen = screen.go_to(places[column]).then(action.keys).go_to(:moon)
-    now = screen.state.form
-    last_changed =
-      Filter.all.first_where(filter => now.band(filter) != before.band(filter)) else last_changed
+    screen = screen.go_to(places[column])
+    for key in action.keys.split(' ') {
+      before = screen.state.form
+      screen = screen.then(key)
+      last_changed = Filter.all.first_where(
+        filter => screen.state.form.band(filter) != before.band(filter)
+      ) else last_changed
+    }
 
-    choices = Filter.all.filter(filter => now.band(filter).is_wanted)
+    screen = screen.go_to(:moon)
+    choices = Filter.all.filter(filter => screen.state.form.band(filter).is_wanted)
     expect screen.shows(match choices {
       [] => "No filter is chosen."
       _ if choices.has(last_changed) => "Noise in {last_changed.name}"
