@@ -58,9 +58,6 @@ And about the whole request:
   Otherwise it fits if it takes no longer than the award, and is too long if not.
 - Working out the plans, the steps, the times and the verdict can't overflow or panic.
 
-And about the screen: in the upper fields, the filter that's picked for the noise panel is one that's
-wanted, and none is picked only if none is wanted. Which one it is, and drawing it, are only tested.
-
 The proofs start from the instrument's tables, the rates of light, the widths of images and a
 Gaussian's share of a pixel or a circle, as the program has them. They stop at the plans, steps and
 verdict as values, before any of those is put into words.
@@ -68,6 +65,9 @@ verdict as values, before any of those is put into words.
 That model leaves the neighbor's light out of the noise, so a neighbor inside the clear distance
 can give a lower S/N than is promised. It also overstates the fullest pixel, so "sooner" and
 "unreachable" are judged with that margin. NOTES.md has its size.
+
+One thing is proved of the screen: in the upper fields, the filter that's picked for the noise panel
+is wanted, and none is picked only if none is wanted. Which one, and drawing it, are only tested.
 
 ## What's only tested
 - The tables, and turning magnitudes and the sky into those rates and widths. The rates are compared
