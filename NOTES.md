@@ -1,21 +1,25 @@
 # Notes
 
 ## Open questions
-- **Is `+` a sign too?** The ticket names only `-`, but typing +99 would be refused with the field
-  already stepped, which breaks rule 9. So it's treated as `-` is. The cost is that a step by `+` is
-  lost if a number is begun straight after it and then given up.
+None.
 
 ## Rules that must always hold
 1. No exposure overloads the detector, even in the sharpest, clearest conditions that I entered.
 2. Every filter goes around my pointing pattern a whole number of times.
 3. The total leaves nothing out: acquisition, filter changes, exposures, readouts and offsets.
-4. A plan gives the quality that I asked for, even in the poorest conditions that I entered.
+4. A plan gives the quality that I asked for, even in the poorest conditions that I entered. While
+   fitting, that's its working goal.
 5. If no plan can give that quality, I'm told so plainly, and never when one could.
 6. No plan takes longer than it has to.
 7. I'm never told that a request fits my award when it's too long or lacks a filter.
 8. Wherever the noise panel or the request promises an S/N that the neighbor could spoil, it gives
    the clear distance, and never understates it.
 9. A number that I type is entered as typed, or refused with the form as it was before I began.
+10. A fitted request never overruns my award unless the starting goals do, and no goal that isn't
+    held could be raised by 1 within it.
+11. Fitting never alters what I entered, and a held goal is never changed.
+12. If my form fits as entered, no goal is lowered. If one is lowered, I'm told so, and never told
+    FITS.
 
 ## Other rules
 - Seeing and airmass are ranges, whose ends may be entered in either order. Seeing is the width of
@@ -35,7 +39,7 @@
 - A goal is unreachable if 1 s overloads the detector, if the flat field's error alone forbids it,
   or if 999 exposures, the sequencer's most for a filter, can't reach it.
 - An unreachable filter gets no exposures, and leaves the request incomplete. The rest are planned.
-- A request that overruns the award isn't trimmed. It says how far over it is.
+- With fitting off, a request that overruns the award isn't trimmed. It says how far over it is.
 - An overload is blamed on the brighter star, or on the neighbor in a tie. If it takes the light of
   both, it's blamed on both.
 - A lower goal, more points, softer seeing or a better sky is advised only if it can get past the
@@ -60,3 +64,24 @@
   can't be edited.
 - At 80 columns, each filter's row of the request's page is one line. A page drops its margins when
   a line needs the room. A sentence that's still too long wraps, as a step of over 100 hours may.
+
+### Fitting
+- While fitting, each wanted filter is planned for a working goal. A held filter's is the one that
+  was entered, and every other starts at 1. One that can't reach that starting goal is unreachable,
+  and that's the goal that is named.
+- Of the rest that aren't held or finished, the one whose working goal is the smallest fraction of
+  its entered goal is raised by 1, compared exactly, with ties in the order u, g, r, i, z. If the new
+  goal is unreachable, or the whole request would overrun the award, that filter is finished
+  instead. This repeats until all are finished, so a working goal may pass the entered one.
+- The fit follows every edit with no lag that can be noticed, even with five filters and 1000 hours.
+- The verdict is the first that applies of EMPTY, INCOMPLETE, TOO LONG (the starting goals overrun),
+  REDUCED (a working goal is below its entered goal) and FITS. An INCOMPLETE verdict doesn't say that
+  the rest fits if any of the rest was lowered.
+- The request gives both goals of each planned filter, and marks those held. Whatever the verdict,
+  each that was lowered gets a sentence with both numbers. If its entered goal is unreachable, it
+  says that no award could buy it, and gives the obstacle.
+- Fitting starts off, and no goal starts held. `f` does nothing on the page of tables, or on a form
+  that's asking for more room.
+- `h` counts as changing its filter, and `f` changes none. A hold lasts until it's let go, even while
+  its filter isn't wanted, and a held goal can still be edited. With fitting off, the printed request
+  says nothing of holds.
