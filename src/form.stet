@@ -36,11 +36,15 @@ pub data Band {
   target: TargetMagnitude,
   neighbor: Magnitude?,
   goal: Goal = 20,
+  // Whether fitting has to leave the goal as it is.
+  is_held: Bool = false,
 }
 
 pub data Form {
   name: Text = "",
   awarded: Hours = 3,
+  // Whether to plan for the goals that the award buys, in place of those entered.
+  is_fitting: Bool = false,
   pattern: Pattern = :box,
   readout: Readout = :slow,
   sky: Sky = Sky {},
@@ -55,3 +59,6 @@ pub data Form {
 }
 
 pub fn Form.band(self, filter: Filter) -> Band { @bands[Int(filter)] }
+
+// A hundredth of an hour is 36 seconds.
+pub fn Form.awarded_seconds(self) -> Int { @awarded.units * 36 }

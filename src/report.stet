@@ -123,6 +123,6 @@ fn expenses(planned: Request) -> Text {
   }
 
   rows.push(["Total", clock(planned.total_seconds())])
-  rows.push(["Awarded", clock(planned.awarded_seconds())])
+  rows.push(["Awarded", clock(planned.form.awarded_seconds())])
   unicode.format_table(rows, [:left, :right])
 }

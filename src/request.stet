@@ -176,9 +176,6 @@ proof fn split_by_expense(form: Form, runs: [Run]) {
   if runs.size > 0 { split_by_expense(form, runs[..runs.size - 1]) }
 }
 
-// A hundredth of an hour is 36 seconds.
-pub fn Request.awarded_seconds(self) -> Int { @form.awarded.units * 36 }
-
 spec fn wants_anything(form: Form) -> Bool {
   any filter in Filter.all { form.band(filter).is_wanted }
 }
@@ -210,5 +207,5 @@ pub fn Request.verdict(self) -> Verdict {
   }
 
   if @runs.is_empty() { return :empty }
-  if @total_seconds() > @awarded_seconds() { :too_long } else { :fits }
+  if @total_seconds() > @form.awarded_seconds() { :too_long } else { :fits }
 }

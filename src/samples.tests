@@ -8,13 +8,16 @@ import ./request { Request, Verdict }
 // enter, so most of its filters have plans, of many lengths and counts.
 pub type Sample = extreme(Form) | typical(seed: u32)
 
+// The form with fitting off.
 pub fn Sample.form(self) -> Form {
   match self {
     // A generated name may hold line breaks, which can't be typed or pasted.
-    :extreme(asked) => Form { ..asked, name: "" }
+    :extreme(asked) => Form { ..asked, name: "", is_fitting: false }
     :typical(seed) => typical_form(seed)
   }
 }
+
+pub fn Sample.fitting_form(self) -> Form { Form { ..@form(), is_fitting: true } }
 
 fn typical_form(seed: u32) -> Form {
   var rng = random.new(seed)
@@ -41,6 +44,7 @@ fn typical_form(seed: u32) -> Form {
     }
   }
 
+  for edit band in asked.bands { band.is_held = rng.chance(0.2) }
   asked
 }
 
