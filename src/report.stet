@@ -3,11 +3,14 @@ import unicode
 import ./clearance
 import ./form { Form }
 import ./instrument { Filter }
+import ./plan
 import ./request { Action, Expense, Request }
 import ./wording { clock }
 
 pub fn text(planned: Request) -> Text {
-  var sections: List<Text> = [heading(planned), setup(planned.form)]
+  var sections: List<Text> = [heading(planned)]
+  if planned.entered.is_fitting { sections.push(fitted_goals(planned)) }
+  sections.push(setup(planned.form))
   if planned.verdict() is not :empty { sections.push(estimates(planned) + distances(planned)) }
   if not planned.runs.is_empty() { sections.append([sequence(planned), expenses(planned)]) }
   sections.join("\n")
@@ -25,7 +28,39 @@ fn heading(planned: Request) -> Text {
     lines.add("  {wording.reason(asked, filter, refusal.obstacle)}\n")
   }
 
+  for filter in planned.lowered() { lines.add(lowering(planned, filter)) }
   lines
+}
+
+fn lowering(planned: Request, filter: Filter) -> Text {
+  entered = planned.entered.band(filter).goal
+  working = planned.form.band(filter).goal
+  var lines = "The goal in {filter.name} was lowered from {entered} to {working}.\n"
+  if plan.choose(planned.entered, filter) is :unreachable(obstacle) {
+    lines.add("  No award could buy S/N {entered} in {filter.name}.\n")
+    lines.add("  {wording.reason(planned.entered, filter, obstacle)}\n")
+  }
+
+  lines
+}
+
+// The goals have a table of their own, since a row of the estimates can already fill the page.
+fn fitted_goals(planned: Request) -> Text {
+  notice = "The goals were fitted to the award.\n"
+  if planned.runs.is_empty() { return notice }
+  var rows: List<List<Text>> = [["Filter", "Entered goal", "Working goal"]]
+  for run in planned.runs {
+    entered = planned.entered.band(run.filter)
+    var row: List<Text> = [
+      run.filter.name,
+      "{entered.goal}",
+      "{planned.form.band(run.filter).goal}",
+    ]
+    if entered.is_held { row.push("held") }
+    rows.push(row)
+  }
+
+  notice + unicode.format_table(rows, [:left, :right, :right])
 }
 
 fn setup(asked: Form) -> Text {

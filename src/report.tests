@@ -265,3 +265,77 @@ test "an operator who follows the printed steps takes what was planned, on time"
   expect lines.has("Awarded {clock(asked.awarded.units * 3600 / 100)}")
   for title, seconds in operator.spent { expect lines.has("{title} {clock(seconds)}") }
 }
+
+test "a fitted request gives both goals, marks those held and says what was lowered" {
+  var entered = Form { is_fitting: true, awarded: 0.5 }
+  entered.bands[1].is_held = true
+  entered.bands[2].goal = 250
+  entered.bands[4] = Band { target: 22.9, neighbor: 9 }
+  (top, _) = text(Request(entered)).cut_text("\n\nSeeing")
+  expect top == """
+    EXPOSURE REQUEST for an unnamed target
+    Kestrel imager, 2.5 m telescope
+
+    INCOMPLETE: z unreachable. The rest is 0:37:41 over the award.
+    S/N 1 can't be reached in z, so it's left out.
+      The neighbor overloads the detector even in 1 s, the shortest exposure.
+    The goal in r was lowered from 250 to 1.
+      No award could buy S/N 250 in r.
+      Flat-field errors keep S/N under 200 with the box pattern.
+    The goal in i was lowered from 15 to 1.
+
+    The goals were fitted to the award.
+    Filter  Entered goal  Working goal
+    g                 20            20  held
+    r                250             1
+    i                 15             1
+    """
+}
+
+test "no award can buy a goal that the target is too faint for" {
+  var entered = Form { is_fitting: true, awarded: 1000 }
+  entered.bands[2].target = 28
+  expect text(Request(entered)).contains("""
+    The goal in r was lowered from 20 to 1.
+      No award could buy S/N 20 in r.
+      The most that can be taken, 996 × 41 s, gives only S/N 1.7.
+    """)
+}
+
+test "a fitted request says just what became of each planned filter's goal" (sample: Sample) {
+  entered = sample.fitting_form()
+  planned = Request(entered)
+  lines = printed(planned)
+  expect lines.has("The goals were fitted to the award.")
+  for filter in Filter.all {
+    (name, band) = (filter.name, entered.band(filter))
+    working = planned.form.band(filter).goal
+    is_planned = planned.runs.any(run => run.filter == filter)
+    is_lowered = is_planned and working < band.goal
+    mark = if band.is_held { " held" } else { "" }
+    expect lines.has("{name} {band.goal} {working}{mark}") == is_planned
+    expect lines.has("The goal in {name} was lowered from {band.goal} to {working}.") == is_lowered
+    expect lines.has("No award could buy S/N {band.goal} in {name}.")
+      == (is_lowered and Request(sample.form()).refusals.any(refusal => refusal.filter == filter))
+
+    start = if band.is_held { band.goal } else { 1 }
+    expect lines.has("S/N {start} can't be reached in {name}, so it's left out.")
+      == (band.is_wanted and not is_planned)
+  }
+}
+
+fn from_the_setup(planned: Request) -> Text {
+  text(planned).cut_text("\nSeeing").1 else panic("there's no setup")
+}
+
+test "the rest of a fitted request is what entering its working goals would give" (sample: Sample) {
+  fitted = Request(sample.fitting_form())
+  expect from_the_setup(fitted)
+    == from_the_setup(Request(Form { ..fitted.form, is_fitting: false }))
+}
+
+test "with fitting off, a hold changes nothing that's printed" (sample: Sample) {
+  var unheld = sample.form()
+  for edit band in unheld.bands { band.is_held = false }
+  expect text(Request(sample.form())) == text(Request(unheld))
+}

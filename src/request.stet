@@ -1,4 +1,5 @@
 // A whole request: the operator's sequence, how long it takes, and whether that fits the award.
+import ./fit
 import ./form { Form }
 import ./instrument { Filter }
 import ./noise { Exposures }
@@ -11,6 +12,8 @@ pub data Run { filter: Filter, exposures: Exposures }
 pub data Refusal { filter: Filter, obstacle: Obstacle }
 
 pub type Request {
+  pub readonly entered: Form,
+  // What's planned for. While fitting, this has the working goals in place of those entered.
   pub readonly form: Form,
   pub readonly runs: List<Run>,
   pub readonly refusals: List<Refusal>,
@@ -46,16 +49,21 @@ pub table Expense | title: Str {
   acquisition     | "Acquisition"
 }
 
-pub type Verdict = empty | incomplete | too_long | fits
+pub type Verdict = empty | incomplete | too_long | reduced | fits
 
-pub fn Request.new(form: Form) -> Request {
+pub fn Request.new(entered: Form) -> Request {
   claim never panics
-  claim identical(result.form, form)
-  claim every run in result.runs { plan.choose(form, run.filter) == :exposures(run.exposures) }
-  claim every refusal in result.refusals {
-    plan.choose(form, refusal.filter) == :unreachable(refusal.obstacle)
+  claim identical(result.entered, entered)
+  claim if not entered.is_fitting { identical(result.form, entered) }
+  claim every run in result.runs {
+    plan.choose(result.form, run.filter) == :exposures(run.exposures)
   }
 
+  claim every refusal in result.refusals {
+    plan.choose(result.form, refusal.filter) == :unreachable(refusal.obstacle)
+  }
+
+  form = fit.working_form(entered)
   var runs = List<Run>(), refusals = List<Refusal>()
   for done, filter in Filter.all {
     invariant every other in Filter.all {
@@ -72,7 +80,7 @@ pub fn Request.new(form: Form) -> Request {
     }
   }
 
-  Request { form, runs, refusals }
+  Request { entered, form, runs, refusals }
 }
 
 // The operator's sequence. The wheel may be anywhere at the start, so the first filter is changed
@@ -176,6 +184,13 @@ proof fn split_by_expense(form: Form, runs: [Run]) {
   if runs.size > 0 { split_by_expense(form, runs[..runs.size - 1]) }
 }
 
+// The planned filters whose working goals are below those entered.
+pub fn Request.lowered(self) -> List<Filter> {
+  @runs
+    .map(run => run.filter)
+    .filter(filter => @form.band(filter).goal < @entered.band(filter).goal)
+}
+
 spec fn wants_anything(form: Form) -> Bool {
   any filter in Filter.all { form.band(filter).is_wanted }
 }
@@ -188,7 +203,7 @@ spec fn wants_the_unreachable(form: Form) -> Bool {
 
 pub fn Request.verdict(self) -> Verdict {
   claim never panics
-  claim (result is :fits)
+  claim (result is :fits | :reduced)
     == (@runs.size > 0
       and time_needed(@form, @runs) * 100 <= @form.awarded.units * 3600
       and every filter in Filter.all {
@@ -207,5 +222,6 @@ pub fn Request.verdict(self) -> Verdict {
   }
 
   if @runs.is_empty() { return :empty }
-  if @total_seconds() > @form.awarded_seconds() { :too_long } else { :fits }
+  if @total_seconds() > @form.awarded_seconds() { return :too_long }
+  if @lowered().is_empty() { :fits } else { :reduced }
 }

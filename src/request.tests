@@ -1,4 +1,5 @@
-import ./form { Band }
+import ./form { Band, Hours }
+import ./samples { Sample }
 
 const unwanted = Band { is_wanted: false, target: 20, neighbor: none }
 
@@ -45,4 +46,42 @@ test "a form with no filters takes no time" {
 test "the expenses add up to the total" (form: Form) {
   request = Request(form)
   expect Expense.all.sum(expense => request.seconds_on(expense)) == request.total_seconds()
+}
+
+test "a fitted request that falls short of a goal is reduced, unless it's too long even so" {
+  (awarded, goal, verdict): (Hours, Int, Verdict) =
+    each((1, 20, :fits), (0.9, 19, :reduced), (0.1, 1, :too_long))
+
+  entered = Form { ..only_r, awarded, is_fitting: true }
+  request = Request(entered)
+  expect request.form.band(:r).goal == goal and request.verdict() == verdict
+  expect request.entered == entered
+}
+
+test "a form that only just fits as entered has no goal lowered" (sample: Sample) {
+  as_entered = Request(sample.form())
+  if as_entered.verdict() is :empty | :incomplete { return }
+  awarded =
+    Hours.of(instrument.Hundredths.units(as_entered.total_seconds().ceil_div(36))) else return
+  expect Request(Form { ..sample.fitting_form(), awarded }).verdict() == :fits
+}
+
+test "a fitted request overruns only at its starting goals, and has no room for more" (
+  sample: Sample,
+) {
+  fitted = Request(sample.fitting_form())
+  awarded = fitted.form.awarded.units * 3600 / 100
+  for run in fitted.runs {
+    band = fitted.form.band(run.filter)
+    if band.is_held {
+      expect band == fitted.entered.band(run.filter)
+      continue
+    }
+
+    expect fitted.total_seconds() <= awarded or band.goal == 1
+    var raised = Form { ..fitted.form, is_fitting: false }
+    raised.bands[Int(run.filter)].goal += 1
+    tried = Request(raised)
+    expect tried.runs.size < fitted.runs.size or tried.total_seconds() > awarded
+  }
 }

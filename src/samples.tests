@@ -53,9 +53,15 @@ fn between(edit rng: random.Rng, low: Hundredths, high: Hundredths) -> Hundredth
 }
 
 test "typical forms meet every verdict and obstacle, and take several cycles of every pattern" {
-  requests = List.filled_by(200, seed => Request(typical_form(u32(seed))))
+  drawn = List.filled_by(200, seed => Sample.typical(u32(seed)))
+  requests = drawn.map(sample => Request(sample.form()))
+  fitted = drawn.map(sample => Request(sample.fitting_form()))
   obstacles = requests.flat_map(planned => planned.refusals.map(refusal => refusal.obstacle))
-  expect Verdict.all.all(verdict => requests.any(planned => planned.verdict() == verdict))
+  for verdict in Verdict.all {
+    expect requests.any(planned => planned.verdict() == verdict) == (verdict is not :reduced)
+    expect fitted.any(planned => planned.verdict() == verdict)
+  }
+
   expect obstacles.has(:too_bright) and obstacles.has(:flat_field)
   expect obstacles.any(obstacle => obstacle is :too_faint(_))
   for pattern in Pattern.all {

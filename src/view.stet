@@ -92,9 +92,9 @@ fn verdict(planned: Request) {
 }
 
 table color_of(outcome: Verdict) -> tui.Color {
-  :fits               => :green
-  :empty or :too_long => :yellow
-  :incomplete         => :red
+  :fits                           => :green
+  :empty or :too_long or :reduced => :yellow
+  :incomplete                     => :red
 }
 
 fn hint(state: App) {

@@ -14,6 +14,8 @@ pub fn clock(seconds: Int) -> Text {
 
 expect clock(0) == "0:00:00" and clock(3599) == "0:59:59" and clock(360_061) == "100:01:01"
 
+pub fn names(filters: [Filter]) -> Text { filters.map(filter => filter.name).join(", ") }
+
 pub fn exposures(taken: Exposures) -> Text { "{taken.count} × {taken.seconds} s" }
 
 pub fn cycles(form: Form, taken: Exposures) -> Text {
@@ -44,18 +46,21 @@ pub fn verdict(planned: Request) -> Text {
   match planned.verdict() {
     :empty => "EMPTY: no filter is chosen."
     :fits => "FITS: takes {usage}, with {clock(awarded - total)} to spare."
+    :reduced => "REDUCED: {names(planned.lowered())} lowered. Takes {usage}."
     :too_long => "TOO LONG: takes {usage}, which is {clock(total - awarded)} over."
     :incomplete => {
-      names = planned.refusals.map(refusal => refusal.filter.name).join(", ")
+      left_out = names(planned.refusals.map(refusal => refusal.filter))
       rest = if planned.runs.is_empty() {
         "Nothing is left to observe."
       } else if total > awarded {
         "The rest is {clock(total - awarded)} over the award."
-      } else {
+      } else if planned.lowered().is_empty() {
         "The rest fits: {clock(total)} of {clock(awarded)}."
+      } else {
+        "The rest, reduced: {clock(total)} of {clock(awarded)}."
       }
 
-      "INCOMPLETE: {names} unreachable. {rest}"
+      "INCOMPLETE: {left_out} unreachable. {rest}"
     }
   }
 }

@@ -162,3 +162,32 @@ test "the rest of an incomplete request fits an award that it fills exactly" {
 
   expect verdict(Request(asked)) == "INCOMPLETE: g unreachable. The rest fits: 0:06:36 of 0:06:36."
 }
+
+fn fitted_verdict_for(g: Band, r: Band, awarded: form.Hours) -> Text {
+  verdict(Request(Form { awarded, is_fitting: true, bands: [unwanted, g, r, unwanted, unwanted] }))
+}
+
+test "a reduced verdict names the filters that were lowered" {
+  var entered = Form { awarded: 2, is_fitting: true }
+  expect verdict(Request(entered))
+    == "REDUCED: g, r, i lowered. Takes 1:56:09 of the 2:00:00 awarded."
+
+  entered.bands[2].is_held = true
+  expect verdict(Request(entered)) == "REDUCED: g, i lowered. Takes 1:58:13 of the 2:00:00 awarded."
+}
+
+test "an incomplete verdict doesn't say that the rest fits if it was lowered" {
+  expect fitted_verdict_for(dazzled, faint, 1)
+    == "INCOMPLETE: g unreachable. The rest fits: 0:58:23 of 1:00:00."
+  expect fitted_verdict_for(dazzled, Band { ..faint, goal: 21 }, 1)
+    == "INCOMPLETE: g unreachable. The rest, reduced: 0:58:23 of 1:00:00."
+}
+
+test "the longest fitted verdicts fit on a line" {
+  slow = Band { target: 28, neighbor: none, goal: 100 }
+  others = each(slow, dazzled)
+  bands = [others, others, slow, others, others]
+  planned = Request(Form { awarded: 1000, is_fitting: true, bands })
+  expect planned.total_seconds() > 100 * 3600 and planned.lowered().size == planned.runs.size
+  expect verdict(planned).size <= 80
+}
