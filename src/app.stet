@@ -4,6 +4,7 @@ import unicode
 import ./fields { Direction, Field, Refused }
 import ./form { Form }
 import ./instrument { Filter }
+import ./request { Request }
 
 // The fields in rows, as the cursor moves over them.
 pub const layout: List<List<Field>> = upper_rows + Filter.all.map(filter => filter_row(filter))
@@ -28,7 +29,9 @@ type SignStep { sign: Text, form: Form, last_changed: Filter }
 
 pub type App {
   pub page: Page = :form,
-  pub readonly form: Form = Form {},
+  pub readonly form: Form,
+  // This is kept, since the screen is drawn several times for each key and a fit takes a while.
+  pub readonly request: Request,
   pub readonly field: Field = :target(:r),
   // The filter in whose row a value was last changed.
   last_changed: Filter = :r,
@@ -39,8 +42,16 @@ pub type App {
   // This lasts only until the next key.
   sign_step: SignStep? = none,
 }
+  // The request follows every edit.
+  claim @request.entered == @form
 
-pub fn App.new(form: Form = Form {}) -> App { App { form } }
+pub fn App.new(form: Form = Form {}) -> App { App { form, request: Request(form) } }
+
+fn App.set_form(edit self, take form: Form) {
+  if form == @form { return }
+  @request = Request(form)
+  @form = form
+}
 
 // The filter whose noise is shown.
 pub fn App.watched_filter(self) -> Filter? {
@@ -62,7 +73,7 @@ pub fn App.watched_filter(self) -> Filter? {
 pub fn App.type_text(edit self, text: Str) {
   if @field.kind() is :choice { return }
   if @sign_step.take() is some(step) {
-    @form = step.form
+    @set_form(step.form)
     @last_changed = step.last_changed
     @draft = step.sign
   }
@@ -149,7 +160,7 @@ fn App.change(edit self, attempt: fn(Field, edit Form) fails Refused) {
   }
 
   if changed != @form and @field.filter() is some(filter) { @last_changed = filter }
-  @form = changed
+  @set_form(changed)
   @is_refused = false
 }
 

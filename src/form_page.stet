@@ -24,7 +24,7 @@ pub fn show(state: App, rows: Int) {
 
   ui.panel("Filters", padding: (1, 0), () => filters(state))
   if rows >= rows_needed + noise_panel.height {
-    noise_panel.show(state.form, state.watched_filter())
+    noise_panel.show(state.request.form, state.watched_filter())
   }
 }
 
@@ -66,7 +66,7 @@ fn filters(state: App) {
       cell(state, :neighbor(filter), 9),
       cell(state, :goal(filter), 7),
       note("│ "),
-      outcome(state.form, filter),
+      outcome(state.request.form, filter),
     ])
   }
 }

@@ -9,7 +9,6 @@ import terminal
 import extra/term_ui as ui
 import ./app { App }
 import ./report
-import ./request { Request }
 import ./view
 
 // Plans the exposures for a faint target beside a bright neighbor.
@@ -42,7 +41,7 @@ fn main() -> u8 {
 
   if ending is :interrupted { return 130 }  // as a shell reports Ctrl-C
 
-  io.write_stdout(report.text(Request(state.form))) catch e {
+  io.write_stdout(report.text(state.request)) catch e {
     return io.report(1, "exposure: can't print the request: {e}")
   }
 

@@ -29,7 +29,7 @@ fn show_at_size(edit state: App, columns: Size, rows: Size) {
   match state.page {
     :form if has_room => show_form(edit state, rows - footer_rows)
     :form => ask_for_room(state)
-    :request => show_text("Request for the operator", report.text(Request(state.form)), columns)
+    :request => show_text("Request for the operator", report.text(state.request), columns)
     :tables => show_text(instrument.title, handbook.text(), columns)
   }
 
@@ -74,14 +74,14 @@ fn show_text(title: Str, text: Str, columns: Size) {
 fn show_form(edit state: App, rows: Int) {
   ui.intercept_keys(event => keys.edit_form(edit state, event))
   ui.column(height: :fill, () => form_page.show(state, rows))
-  verdict(Request(state.form))
+  verdict(state.request)
   hint(state)
 }
 
 fn ask_for_room(state: App) {
   ui.text("Make the terminal at least {form_page.columns_needed} by {rows_needed}.")
   ui.spacer()
-  verdict(Request(state.form))
+  verdict(state.request)
 }
 
 fn verdict(planned: Request) {
