@@ -134,6 +134,18 @@ pub fn App.nudge_by_sign(edit self, direction: Direction) {
 // The sign began no number, so its step stands.
 pub fn App.keep_step(edit self) { @sign_step = none }
 
+pub fn App.toggle_fitting(edit self) {
+  @set_form(Form { ..@form, is_fitting: not @form.is_fitting })
+}
+
+// Holds the goal in the cursor's row, or lets it go. In the upper fields there's none.
+pub fn App.toggle_hold(edit self) {
+  filter = @field.filter() else return
+  @change((_, edit asked) => {
+    asked.bands[Int(filter)].is_held = not asked.band(filter).is_held
+  })
+}
+
 // The cursor stays on a draft that's refused, so that it's never dropped unnoticed.
 pub fn App.move(edit self, move: Move) {
   if not @accept() { return }

@@ -8,6 +8,7 @@ import ./form { Form }
 import ./instrument { Filter }
 import ./noise_panel
 import ./plan
+import ./request { Request }
 import ./wording
 
 const muted = Style { dim: true }
@@ -22,7 +23,7 @@ pub fn show(state: App, rows: Int) {
     ui.panel("Expected sky", width: :fill, padding: (1, 0), () => sky(state))
   })
 
-  ui.panel("Filters", padding: (1, 0), () => filters(state))
+  ui.panel(filters_title(state.form), padding: (1, 0), () => filters(state))
   if rows >= rows_needed + noise_panel.height {
     noise_panel.show(state.request.form, state.watched_filter())
   }
@@ -56,8 +57,17 @@ fn sky(state: App) {
   line([plain("Cloud   "), cell(state, :cloud, 7), note(" mag at most")])
 }
 
+// This goes in the title, since a screen of 80 by 24 has no other room for it.
+fn filters_title(entered: Form) -> Text {
+  fitting = if entered.is_fitting { "on" } else { "off" }
+  held = Filter.all.filter(filter => entered.band(filter).is_held)
+  names = if held.is_empty() { "none" } else { wording.names(held) }
+  "Filters. Fitting is {fitting} (f toggles). Held: {names} (h toggles)"
+}
+
 fn filters(state: App) {
-  line([note("   Use  Target  Neighbor Goal  │   Exposures    S/N       Time  Main noise")])
+  fit = if state.form.is_fitting { "Fit" } else { "   " }
+  line([note("   Use  Target  Neighbor Goal    {fit}│  Exposures   S/N      Time  Main noise")])
   for filter in Filter.all {
     line([
       Run { text: "{filter.name} ", style: Style { bold: true } },
@@ -65,10 +75,27 @@ fn filters(state: App) {
       cell(state, :target(filter), 8),
       cell(state, :neighbor(filter), 9),
       cell(state, :goal(filter), 7),
-      note("│ "),
+      working_goal(state.request, filter),
+      note("│"),
       outcome(state.request.form, filter),
     ])
   }
+}
+
+// What becomes of the goal that's entered beside it. A held goal stays equal to that.
+fn working_goal(planned: Request, filter: Filter) -> Run {
+  is_held = planned.entered.band(filter).is_held
+  is_fitted = planned.entered.is_fitting and planned.runs.any(run => run.filter == filter)
+  goal = planned.form.band(filter).goal
+  text = match (is_fitted, is_held) {
+    (true, true) => "= {goal}"
+    (true, false) => "→ {goal}"
+    (false, true) => "held"
+    (false, false) => ""
+  }
+
+  color: tui.Color = if planned.lowered().has(filter) { :yellow } else { :usual }
+  Run { text: unicode.pad_end(text, 5), style: Style { color, bold: true } }
 }
 
 fn outcome(asked: Form, filter: Filter) -> Run {
@@ -77,8 +104,8 @@ fn outcome(asked: Form, filter: Filter) -> Run {
     :exposures(taken) => {
       budget = wording.budget(asked, filter, taken)
       exposures = unicode.pad_start(wording.exposures(taken), 11)
-      ratio = wording.ratio(budget).pad_start(7)
-      time = wording.clock(plan.duration(asked, taken)).pad_start(11)
+      ratio = wording.ratio(budget).pad_start(6)
+      time = wording.clock(plan.duration(asked, taken)).pad_start(10)
       plain("{exposures}{ratio}{time}  {budget.dominant().title}")
     }
     :unreachable(obstacle) => {

@@ -48,6 +48,7 @@ fn press_char(edit state: App, char: Char) -> Bool {
     '-' => state.nudge_by_sign(:down)
     '=' => state.nudge(:up)
     ' ' if state.field.kind() is :choice => state.nudge(:up)
+    'h' => state.toggle_hold()
     else => return false
   }
 

@@ -42,10 +42,12 @@ fn show_at_size(edit state: App, columns: Size, rows: Size) {
     ui.key_help()
   })
 
-  if state.page is not :form or not keys.takes_letters(state) { commands(edit state) }
+  if state.page is not :form or not keys.takes_letters(state) { commands(edit state, has_room) }
 }
 
-fn commands(edit state: App) {
+fn commands(edit state: App, has_room: Bool) {
+  shows_goals = state.page is :request or (state.page is :form and has_room)
+  if shows_goals and ui.is_pressed(:char('f'), help: "fit") { state.toggle_fitting() }
   if state.page is not :form and ui.is_pressed(:escape, help: "form") { state.page = :form }
   if state.page is not :request and ui.is_pressed(:char('r'), help: "request") {
     state.page = :request

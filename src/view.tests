@@ -108,7 +108,7 @@ test "a minus still steps, and only the last is taken for a sign" {
 }
 
 test "a minus is a step for good once any other key follows it" {
-  between = each("x", " ", "=-x", "\x1b[H", "\x01", escape, "r{escape}", "t{escape}")
+  between = each("x", " ", "f", "h", "=-x", "\x1b[H", "\x01", escape, "r{escape}", "t{escape}")
   screen = after("{right}-").then(between).then("14")
   expect screen.selection() == "14_" and screen.then(escape).selection() == "15.10"
 }
@@ -178,13 +178,13 @@ test "the whole form" {
     │ Pattern  box      4 points           ││ Moon     dark                        │
     │ Readout  slow     42 s, noise 4 e-   ││ Cloud    0.00   mag at most          │
     ╰──────────────────────────────────────╯╰──────────────────────────────────────╯
-    ╭ Filters ─────────────────────────────────────────────────────────────────────╮
-    │    Use  Target  Neighbor Goal  │   Exposures    S/N       Time  Main noise   │
-    │ u  no   24.80   17.30    5     │                                             │
-    │ g  yes  24.10   15.90    20    │   24 × 85 s   20.0    0:54:00  sky          │
-    │ r  yes  23.50   15.20    20    │   36 × 38 s   20.1    0:52:48  sky          │
-    │ i  yes  23.10   14.90    15    │   24 × 40 s   15.0    0:36:00  sky          │
-    │ z  no   22.90   14.80    10    │                                             │
+    ╭ Filters. Fitting is off (f toggles). Held: none (h toggles) ─────────────────╮
+    │    Use  Target  Neighbor Goal       │  Exposures   S/N      Time  Main noise │
+    │ u  no   24.80   17.30    5          │                                        │
+    │ g  yes  24.10   15.90    20         │  24 × 85 s  20.0   0:54:00  sky        │
+    │ r  yes  23.50   15.20    20         │  36 × 38 s  20.1   0:52:48  sky        │
+    │ i  yes  23.10   14.90    15         │  24 × 40 s  15.0   0:36:00  sky        │
+    │ z  no   22.90   14.80    10         │                                        │
     ╰──────────────────────────────────────────────────────────────────────────────╯
     ╭ Noise in r, by share of the variance. Neighbor must be ≥ 3.5 arcsec away ────╮
     │ target       ····················   2%   Signal      17703 e-                │
@@ -195,7 +195,7 @@ test "the whole form" {
     ╰──────────────────────────────────────────────────────────────────────────────╯
     FITS: takes 2:29:33 of the 3:00:00 awarded, with 0:30:27 to spare.
     The target in r: 8 to 30 mag, to two places.
-    Arrows move  0-9 type  +/- adjust  r request  t tables  q print and quit
+    Arrows move  0-9 type  +/- adjust  f fit  r request  t tables  q print and quit
     """
 }
 
@@ -225,7 +225,7 @@ test "the screen shows what was entered, each filter's plan and the verdict" (sa
   for filter in Filter.all {
     band = asked.band(filter)
     neighbor = band.neighbor.map(star => "{star}") else "none"
-    entered = "{band.target} {neighbor} {band.goal}"
+    entered = "{band.target} {neighbor} {band.goal} {if band.is_held { "held" } else { "" }}"
     expect screen.has_line(
       if band.is_wanted {
         "{filter.name} yes {entered} {expected_outcome(asked, filter)}"
@@ -408,6 +408,8 @@ table Edit | keys: Str {
   abandon  | "1 8 \x1b"
   refused  | "9 9 9 9 \r \x1b"
   step     | "+"
+  hold     | "h"
+  fit      | "f"
   delete   | "\x1b[3~"
 }
 
@@ -545,7 +547,7 @@ test "an unreachable filter's row isn't wrapped beside seven digits of noise" {
 // Checks the table's headings and each filter's row, and returns the width of the widest.
 fn expect_whole_rows(asked: Form) -> Int {
   lines = report.text(Request(asked)).lines().map(line => "{line}")
-  top = lines.find_where(line => line.starts_with("Filter  ")) else return 0
+  top = lines.find_where(line => line.starts_with("Filter  Target")) else return 0
   rows = lines[top..top + 2 + asked.bands.count(band => band.is_wanted)]
   screen = after("r" + down.repeat(top), asked: asked)
   for row in rows { expect screen.shows(row) }
@@ -554,6 +556,7 @@ fn expect_whole_rows(asked: Form) -> Int {
 
 test "each filter's row is one line of the request's page" (sample: Sample) {
   _ = expect_whole_rows(sample.form())
+  _ = expect_whole_rows(sample.fitting_form())
 }
 
 // The figures are widest in the softest, brightest sky, with a goal just under the flat field's
@@ -600,6 +603,8 @@ fn keys_for(choices: [u8]) -> Text {
     "25",
     "r",
     "t",
+    "f",
+    "h",
     "é",
   ]
   choices.map(choice => presses[choice % presses.size]).join("")
@@ -617,4 +622,91 @@ test "keys change the form just when its fields are on the screen" (choices: [u8
     state = after(keys_for(choices), size).state
     expect state.form == Form {} and state.draft is none and state.field == App.new().field
   }
+}
+
+test "the filters, while fitting" {
+  screen = after("h{up}{up}h").go_to(:awarded).then("2\rf").go_to(:goal(:g))
+  expect screen.frame.text().lines()[6..13].join("\n") == """
+    ╭ Filters. Fitting is on (f toggles). Held: u, r (h toggles) ──────────────────╮
+    │    Use  Target  Neighbor Goal    Fit│  Exposures   S/N      Time  Main noise │
+    │ u  no   24.80   17.30    5     held │                                        │
+    │ g  yes  24.10   15.90    20    → 16 │  16 × 82 s  16.0   0:35:12  sky        │
+    │ r  yes  23.50   15.20    20    = 20 │  36 × 38 s  20.1   0:52:48  sky        │
+    │ i  yes  23.10   14.90    15    → 12 │  16 × 38 s  12.0   0:23:28  sky        │
+    │ z  no   22.90   14.80    10         │                                        │
+    """
+  expect screen.color_of("REDUCED") == :yellow and screen.color_of("→ 16") == :yellow
+  expect screen.color_of("= 20") == :usual
+}
+
+test "f works on the form and the request's page, where its effect can be seen" {
+  expect after("f").shows("Fitting is on") and after("ff").state == after("").state
+  expect after("rf").shows("The goals were fitted") and not after("frf").shows("fitted")
+  expect after("tf").state.form == Form {} and after("f", (79, 24)).state.form == Form {}
+}
+
+test "h holds the goal from anywhere in a filter's row, and only there" {
+  for field in app.layout.flat_map(row => row) {
+    screen = after("").go_to(field).then("h")
+    var expected = Form {}
+    if field.filter() is some(filter) { expected.bands[Int(filter)].is_held = true }
+    expect screen.state.form == expected and screen.then("h").state.form == Form {}
+  }
+
+  expect after(each("rh", "th")).state.form == Form {}
+}
+
+test "a hold lasts until it's let go, and counts as changing its filter" {
+  screen = after("hff{left}  {right.repeat(3)}25\r")
+  expect screen.shows("Held: r (h") and screen.shows("25    held")
+  expect screen.then("f").shows("25    = 25")
+  expect after("{down}{each("h", "hh")}{to_name}").shows("Noise in i")
+  expect after("{down}f{to_name}").shows("Noise in r")
+}
+
+test "f and h are letters while a number is being typed" {
+  expect after("2fh").selection() == "2fh_" and after("2fh").state.form == Form {}
+}
+
+test "undoing a sign's step undoes its fit" {
+  expect after("f-").state.request != after("f").state.request
+  expect after("f-1{escape}").state == after("f").state
+}
+
+test "the title has room for every hold" {
+  expect after(up.repeat(2) + "h{down}".repeat(5))
+    .shows("Fitting is off (f toggles). Held: u, g, r, i, z (h toggles)")
+}
+
+test "while fitting, a row has both goals, and its plan and noise panel are the working goal's" (
+  sample: Sample,
+  filter: Filter,
+) {
+  to_row = up.repeat(2) + down.repeat(Int(filter))
+  screen = after("f{to_row}", asked: sample.form())
+  fitted = Request(sample.fitting_form())
+  by_hand = after(to_row, asked: Form { ..fitted.form, is_fitting: false })
+  expect screen.frame.text().lines()[14..21] == by_hand.frame.text().lines()[14..21]
+  expect screen.has_line(wording.verdict(fitted)) and not screen.shows("…")
+
+  for run in fitted.runs {
+    band = fitted.entered.band(run.filter)
+    neighbor = band.neighbor.map(star => "{star}") else "none"
+    goals = "{band.goal} {if band.is_held { "=" } else { "→" }} {fitted.form.band(run.filter).goal}"
+    outcome = expected_outcome(fitted.form, run.filter)
+    expect screen.has_line("{run.filter.name} yes {band.target} {neighbor} {goals} {outcome}")
+  }
+}
+
+test "while fitting, the widest figures still fit the form and the request's page" {
+  band = Band { target: each(16, 17.5, 18, 19), neighbor: none, goal: 1000 }
+  asked = Form {
+    awarded: 1000,
+    pattern: :grid,
+    sky: Sky { seeing_from: 5, seeing_to: 5, moon: each(:dark, :bright) },
+    bands: [band, band, Band { ..band, is_held: true }, band, band],
+  }
+
+  expect not after("f", asked: asked).shows("…")
+  _ = expect_whole_rows(Form { ..asked, is_fitting: true })
 }
