@@ -19,6 +19,13 @@ test "q prints the request as it stands, and the terminal is put back" {
   expect Stdout.out.contains("EXPOSURE REQUEST") and Stdout.out.contains("r        21.25")
 }
 
+test "q prints the fitted request while fitting" {
+  run_as_written()
+  Stdin.after(1s, "fq")
+  expect main() == 0 and Stdout.out.contains("The goals were fitted to the award.")
+  expect Stdout.out.contains("Total            2:57:13")
+}
+
 test "a request that can't be printed isn't a success" {
   run_as_written()
   Stdin.after(1s, "q")
