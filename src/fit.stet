@@ -1,8 +1,11 @@
 // Finds the goals that the award buys, in proportion to those that were entered.
+part fit_proofs
+
 import arrays
 import ./form { Band, Form, Goal }
 import ./instrument { Filter }
 import ./plan
+import ./request { Request }
 
 // How far one filter has got. It takes no time if it's unwanted or unreachable.
 data Share { goal: Goal, seconds: u32, is_rising: Bool }
@@ -10,8 +13,25 @@ data Share { goal: Goal, seconds: u32, is_rising: Bool }
 // One for each filter, in the filters' order.
 type Shares = [Share; 5]
 
+pub spec fn differs_only_in_goals(working: Form, entered: Form) -> Bool {
+  working == Form { ..entered, bands: working.bands } and every filter in Filter.all {
+    working.band(filter) == Band { ..entered.band(filter), goal: working.band(filter).goal }
+  }
+}
+
 // The form that's planned for. While fitting, it has the working goals in place of those entered.
 pub fn working_form(entered: Form) -> Form {
+  claim never panics
+  claim terminates
+  claim differs_only_in_goals(result, entered)
+  claim if entered.is_fitting {
+    every filter in Filter.all {
+      result.band(filter).goal == share_out(entered)[Int(filter)].goal
+    }
+  } else {
+    identical(result, entered)
+  }
+
   if not entered.is_fitting { return entered }
   var working = entered
   for at, share in share_out(entered) { working.bands[at].goal = share.goal }
@@ -19,15 +39,48 @@ pub fn working_form(entered: Form) -> Form {
 }
 
 fn share_out(entered: Form) -> Shares {
+  claim never panics
+  claim terminates
+  claim every filter in Filter.all {
+    is_sound(entered, result, filter) and not result[Int(filter)].is_rising
+  }
+
+  claim is_on_course(entered, result)
+
   var shares = arrays.map(Filter.all, filter => starting_share(entered, filter))
   while furthest_behind(entered, shares) is some(filter) {
+    invariant every other in Filter.all { is_sound(entered, shares, other) }
+    invariant is_on_course(entered, shares)
+    decreases shares.sum(share => if share.is_rising { 1001 - share.goal } else { 0 })
+
+    spec before = shares
     shares[Int(filter)] = raised_or_finished(entered, shares, filter)
+    proof step_stays_sound(entered, before, filter, shares)
+    proof step_stays_on_course(entered, before, filter, shares)
   }
 
   shares
 }
 
 fn starting_share(entered: Form, filter: Filter) -> Share {
+  spec asked = entered.band(filter)
+  claim result.goal == if asked.is_wanted { starting_goal(asked) } else { asked.goal }
+  claim result.seconds == cost(entered, filter, result.goal)
+  claim result.is_rising == (result.seconds > 0 and not asked.is_held)
+  claim if result.seconds == 0 {
+    every higher: Int {
+      if higher >= result.goal { cost(entered, filter, higher) == 0 }
+    }
+  }
+
+  prove every higher: Int {
+    if higher >= starting_goal(asked) and cost(entered, filter, higher) > 0 {
+      cost(entered, filter, starting_goal(asked)) > 0
+    }
+  } by {
+    lower_goal_costs_no_more(entered, filter, starting_goal(asked), higher)
+  }
+
   band = entered.band(filter)
   if not band.is_wanted {
     return Share { goal: band.goal, seconds: 0, is_rising: false }
@@ -42,6 +95,13 @@ fn starting_share(entered: Form, filter: Filter) -> Share {
 
 // Of the filters that are still rising, the first with the smallest fraction of its entered goal.
 fn furthest_behind(entered: Form, shares: Shares) -> Filter? {
+  claim if result is some(chosen) { shares[Int(chosen)].is_rising }
+  claim every other in Filter.all {
+    if shares[Int(other)].is_rising {
+      result is some(chosen) and not is_behind(entered, shares, other, chosen)
+    }
+  }
+
   var furthest: Filter? = none
   for filter in Filter.all {
     if not shares[Int(filter)].is_rising { continue }
@@ -59,6 +119,9 @@ fn is_behind(entered: Form, shares: Shares, filter: Filter, other: Filter) -> Bo
 }
 
 fn raised_or_finished(entered: Form, shares: Shares, filter: Filter) -> Share {
+  proved require is_sound(entered, shares, filter) and shares[Int(filter)].is_rising
+  claim is_next_share(entered, shares, filter, result)
+
   share = shares[Int(filter)]
   goal = share.goal + 1
   rest = instrument.acquisition_seconds + shares.sum(each => Int(each.seconds)) - share.seconds
@@ -71,11 +134,14 @@ fn raised_or_finished(entered: Form, shares: Shares, filter: Filter) -> Share {
 
 // The seconds that a filter adds to the request with this goal, or none if it's unreachable.
 fn price(entered: Form, filter: Filter, goal: Goal) -> u32? {
-  var bands = entered.bands
-  bands[Int(filter)].goal = goal
-
-  // A pasted name may be long, so it isn't copied for each goal that's tried.
-  tried = Form { pattern: entered.pattern, readout: entered.readout, sky: entered.sky, bands }
+  tried = trial(entered, filter, goal)
   :exposures(taken) = plan.choose(tried, filter) else return none
   u32(instrument.filter_change_seconds + plan.duration(tried, taken))
+}
+
+// The form with another goal for this filter. A pasted name may be long, so that's left out.
+fn trial(entered: Form, filter: Filter, goal: Goal) -> Form {
+  var bands = entered.bands
+  bands[Int(filter)].goal = goal
+  Form { pattern: entered.pattern, readout: entered.readout, sky: entered.sky, bands }
 }

@@ -1,4 +1,5 @@
-// Why exposures that reach their goal in the poorest conditions reach it in all the others.
+// Why exposures that reach their goal in the poorest conditions reach it in all the others, and
+// reach any lower goal.
 part of noise
 
 proof fn only_the_poorest_matters(form: Form, filter: Filter, seconds: Seconds, count: Count) {
@@ -84,4 +85,37 @@ proof fn product_grows(
   require 0 < signal <= brighter and 0 <= quieter <= background and weight > 0
   require signal * (signal * margin - weight) >= weight * background
   claim brighter * (brighter * margin - weight) >= weight * quieter
+}
+
+pub proof fn lower_goal_is_reached(
+  aperture: Aperture,
+  pattern: Pattern,
+  seconds: Seconds,
+  count: Count,
+  lower: Goal,
+  goal: Goal,
+) {
+  require lower <= goal and reaches(aperture, pattern, seconds, count, goal)
+  claim reaches(aperture, pattern, seconds, count, lower)
+
+  spec signal = aperture.target * seconds * count
+  spec background = ((aperture.sky + aperture.dark) * seconds + aperture.readout) * count
+  lower_goal_is_clearer(signal, background, pattern, lower, goal)
+}
+
+proof fn lower_goal_is_clearer(
+  signal: Int,
+  background: Int,
+  pattern: Pattern,
+  lower: Goal,
+  goal: Goal,
+) {
+  require signal > 0 and background >= 0 and lower <= goal
+  require is_clear_of_noise(signal, background, pattern, goal)
+  claim is_clear_of_noise(signal, background, pattern, lower)
+
+  spec variance = (signal + background) * per_electron * squared_ceiling(pattern) + signal * signal
+  prove variance >= 0
+  prove lower * lower <= goal * goal
+  prove lower * lower * variance <= goal * goal * variance
 }

@@ -69,6 +69,8 @@ pub fn longest_allowed(form: Form, filter: Filter) -> Size {
 }
 
 pub fn choose(form: Form, filter: Filter) -> Plan {
+  claim never panics
+  claim terminates
   claim if result is :exposures(chosen) { would_do(form, filter, chosen.seconds, chosen.count) }
   claim (result is :exposures(_)) == is_reachable(form, filter)
 
@@ -90,6 +92,9 @@ pub fn choose(form: Form, filter: Filter) -> Plan {
   }
 
   claim if result is :unreachable(obstacle) { explains(form, filter, obstacle) }
+
+  // The flat field allows no more, even with the most points.
+  claim if result is :exposures(_) { form.band(filter).goal < 300 }
 
   band = form.band(filter)
   longest = longest_allowed(form, filter)
@@ -176,4 +181,35 @@ fn fewest_in_whole_patterns(
 // The time that the exposures take, with their readouts and offsets.
 pub fn duration(form: Form, exposures: Exposures) -> Int {
   exposures.count * cadence(form, exposures.seconds)
+}
+
+// Whether two forms observe the same stars in the same way through this filter.
+pub spec fn is_same_observation(form: Form, other: Form, filter: Filter) -> Bool {
+  form.pattern == other.pattern
+    and form.readout == other.readout
+    and form.sky == other.sky
+    and form.band(filter).target == other.band(filter).target
+    and form.band(filter).neighbor == other.band(filter).neighbor
+}
+
+pub proof fn lower_goal_is_no_slower(lower: Form, higher: Form, filter: Filter) {
+  require is_same_observation(lower, higher, filter)
+  require lower.band(filter).goal <= higher.band(filter).goal
+  claim if choose(higher, filter) is :exposures(more) {
+    choose(lower, filter) is :exposures(less) and duration(lower, less) <= duration(higher, more)
+  }
+
+  if choose(higher, filter) is :exposures(more) {
+    prove Aperture(lower, filter) == Aperture(higher, filter)
+    prove longest_allowed(lower, filter) == longest_allowed(higher, filter)
+    noise.lower_goal_is_reached(
+      Aperture(higher, filter),
+      higher.pattern,
+      more.seconds,
+      more.count,
+      lower.band(filter).goal,
+      higher.band(filter).goal,
+    )
+    prove would_do(lower, filter, more.seconds, more.count)
+  }
 }

@@ -22,12 +22,24 @@ pub type Request {
     plan.would_do(@form, run.filter, run.exposures.seconds, run.exposures.count)
   }
 
+  // Fitting changes nothing but the goals of filters that are wanted and not held.
+  claim fit.differs_only_in_goals(@form, @entered)
+  claim every filter in Filter.all {
+    band = @entered.band(filter)
+    if not @entered.is_fitting or not band.is_wanted or band.is_held {
+      @form.band(filter).goal == band.goal
+    }
+  }
+
   claim every refusal in @refusals { not plan.is_reachable(@form, refusal.filter) }
 
   // Each filter that's wanted is run or refused, once, and no other is.
   claim every filter in Filter.all {
     mentions(@runs, @refusals, filter) == if @form.band(filter).is_wanted { 1 } else { 0 }
   }
+
+  claim @runs.sum(run => time_for_run(@form, run))
+    == Filter.all.sum(filter => time_for_filter(@form, filter))
 
   // The filters are run in their own order. The limit keeps sums of their times from overflowing.
   claim @runs.size <= Filter.all.size
@@ -53,7 +65,7 @@ pub type Verdict = empty | incomplete | too_long | reduced | fits
 
 pub fn Request.new(entered: Form) -> Request {
   claim never panics
-  claim identical(result.entered, entered)
+  claim identical(result.entered, entered) and identical(result.form, fit.working_form(entered))
   claim if not entered.is_fitting { identical(result.form, entered) }
   claim every run in result.runs {
     plan.choose(result.form, run.filter) == :exposures(run.exposures)
@@ -71,6 +83,8 @@ pub fn Request.new(entered: Form) -> Request {
         == if Int(other) < done and form.band(other).is_wanted { 1 } else { 0 }
     }
 
+    invariant runs.sum(run => time_for_run(form, run))
+      == Filter.all[..done].sum(earlier => time_for_filter(form, earlier))
     invariant runs.size <= done and every run in runs { Int(run.filter) < done }
 
     if not form.band(filter).is_wanted { continue }
@@ -146,6 +160,20 @@ spec fn time_for_run(form: Form, run: Run) -> Int {
     + moves * instrument.offset_seconds
 }
 
+// A filter that's unwanted or unreachable takes no time.
+pub spec fn time_for_filter(form: Form, filter: Filter) -> Int {
+  opaque
+
+  claim result >= 0
+  claim (result > 0) == (form.band(filter).is_wanted and plan.is_reachable(form, filter))
+
+  if form.band(filter).is_wanted and plan.choose(form, filter) is :exposures(exposures) {
+    time_for_run(form, Run { filter, exposures })
+  } else {
+    0
+  }
+}
+
 pub fn Request.total_seconds(self) -> Int {
   claim never panics
   claim result == time_needed(@form, @runs)
@@ -184,8 +212,16 @@ proof fn split_by_expense(form: Form, runs: [Run]) {
   if runs.size > 0 { split_by_expense(form, runs[..runs.size - 1]) }
 }
 
+spec fn is_lowered(request: Request, filter: Filter) -> Bool {
+  request.form.band(filter).goal < request.entered.band(filter).goal
+}
+
 // The planned filters whose working goals are below those entered.
 pub fn Request.lowered(self) -> List<Filter> {
+  claim every filter in Filter.all {
+    result.has(filter) == (@runs.any(run => run.filter == filter) and is_lowered(self, filter))
+  }
+
   @runs
     .map(run => run.filter)
     .filter(filter => @form.band(filter).goal < @entered.band(filter).goal)
@@ -209,6 +245,10 @@ pub fn Request.verdict(self) -> Verdict {
       and every filter in Filter.all {
         if @form.band(filter).is_wanted { @runs.any(run => run.filter == filter) }
       })
+
+  claim if result is :fits | :reduced {
+    (result is :reduced) == any filter in Filter.all { is_lowered(self, filter) }
+  }
 
   // These leave `too_long` for a request that has every filter and overruns the award.
   claim (result is :incomplete) == wants_the_unreachable(@form)
