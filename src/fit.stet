@@ -13,6 +13,7 @@ data Share { goal: Goal, seconds: u32, is_rising: Bool }
 // One for each filter, in the filters' order.
 type Shares = [Share; 5]
 
+// Whether two forms are the same in all but their goals.
 pub spec fn differs_only_in_goals(working: Form, entered: Form) -> Bool {
   working == Form { ..entered, bands: working.bands } and every filter in Filter.all {
     working.band(filter) == Band { ..entered.band(filter), goal: working.band(filter).goal }
@@ -50,6 +51,8 @@ fn share_out(entered: Form) -> Shares {
   var shares = arrays.map(Filter.all, filter => starting_share(entered, filter))
   while furthest_behind(entered, shares) is some(filter) {
     invariant every other in Filter.all { is_sound(entered, shares, other) }
+
+    // If the form fits as entered, no goal passes its entered one until all have reached theirs.
     invariant is_on_course(entered, shares)
     decreases shares.sum(share => if share.is_rising { 1001 - share.goal } else { 0 })
 

@@ -11,7 +11,6 @@ pub proof fn overruns_only_at_the_start(entered: Form, filter: Filter) {
   }
 
   total_is_the_prices(entered, fitted)
-  prove every other in Filter.all { is_sound(entered, share_out(entered), other) }
   shares_add_up(entered, share_out(entered), fitted.form, filter)
 }
 
@@ -220,7 +219,6 @@ proof fn step_stays_sound(entered: Form, before: Shares, filter: Filter, after: 
   spec goal = before[Int(filter)].goal
   lower_goal_costs_no_more(entered, filter, goal, goal + 1)
   prove total(after) == total(before) - before[Int(filter)].seconds + after[Int(filter)].seconds
-  prove total(after) >= total(before)
 }
 
 proof fn step_stays_on_course(entered: Form, before: Shares, filter: Filter, after: Shares) {
@@ -234,13 +232,6 @@ proof fn step_stays_on_course(entered: Form, before: Shares, filter: Filter, aft
     // The furthest behind has its entered goal, so all that are rising have theirs.
     prove every other in Filter.all {
       if before[Int(other)].is_rising { before[Int(other)].goal >= entered.band(other).goal }
-    } by {
-      short_is_behind(
-        before[Int(other)].goal,
-        entered.band(other).goal,
-        goal,
-        entered.band(filter).goal,
-      )
     }
   } else if is_affordable(entered) {
     // No goal would pass the one entered, so the award buys the step.
@@ -253,8 +244,4 @@ proof fn step_stays_on_course(entered: Form, before: Shares, filter: Filter, aft
 
     prove could_rise(entered, before, filter)
   }
-}
-
-proof fn short_is_behind(short: Goal, short_of: Goal, full: Goal, full_of: Goal) {
-  claim if short < short_of and full >= full_of { short * full_of < full * short_of }
 }

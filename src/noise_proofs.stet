@@ -114,8 +114,5 @@ proof fn lower_goal_is_clearer(
   require is_clear_of_noise(signal, background, pattern, goal)
   claim is_clear_of_noise(signal, background, pattern, lower)
 
-  spec variance = (signal + background) * per_electron * squared_ceiling(pattern) + signal * signal
-  prove variance >= 0
   prove lower * lower <= goal * goal
-  prove lower * lower * variance <= goal * goal * variance
 }
