@@ -73,9 +73,11 @@ def print_request(form):
     keys += "".join(" " * form[choice] + "\t" for choice in ("pattern", "moon", "readout"))
     keys += f"{form['cloud']}\t"
     for name, (target, neighbor, goal) in form["bands"].items():
+        keys += "h" if name in form["held"] else ""
         keys += " \t" if name in "uz" else "\t"  # These two start out unused.
         keys += "{}\t{}\t{}".format(target, "\x1b[3~" if neighbor is None else neighbor, goal)
-        keys += "\rq" if name == "z" else "\t"
+        keys += "\r" if name == "z" else "\t"
+    keys += "fq" if form["fitting"] else "q"
 
     keyboard, terminal = pty.openpty()
     fcntl.ioctl(terminal, termios.TIOCSWINSZ, struct.pack("4H", 24, 80, 0, 0))
@@ -116,7 +118,7 @@ def judge_setup(form, printed):
 
 def judge_estimates(form, printed, name, seconds, count):
     """The S/N and the peak that are printed err to the safe side, by no more than the roundings."""
-    row = re.search(rf"^{name} .*", printed, re.MULTILINE)[0].split()
+    row = re.search(rf"^{name} +\d+\.\d\d .*", printed, re.MULTILINE)[0].split()
     ratio, peak = float(row[4]), int(row[7].rstrip("%"))
     assert signal_to_noise(form, name, seconds, count, ROUNDING) - 0.1 <= ratio
     assert ratio <= signal_to_noise(form, name, seconds, count) * (1 + 1e-9)
@@ -137,7 +139,38 @@ def judge_distances(form, printed, planned):
     assert printed.count("distance") == len(expected)
 
 
-def judge(form, printed, seen):
+def working_form(entered, printed):
+    """The form with the working goals that were printed, or the starting goal of a filter that has none."""
+    assert ("fitted to the award" in printed) == entered["fitting"]
+    if not entered["fitting"]:
+        return entered
+
+    bands = {}
+    for name, (target, neighbor, goal) in entered["bands"].items():
+        is_held = name in entered["held"]
+        row = re.search(rf"^{name} +{goal} +(\d+){'  held' if is_held else ''}$", printed, re.MULTILINE)
+        assert bool(row) == (f"to filter {name}" in printed)
+        working = int(row[1]) if row else goal if is_held else 1
+        assert working == goal or not is_held
+        assert (f"in {name} was lowered from {goal} to {working}." in printed) == (bool(row) and working < goal)
+        bands[name] = (target, neighbor, working)
+
+    return {**entered, "bands": bands}
+
+
+def can_reach(form, name, goal, within, overhead):
+    """Whether some plan reaches the goal within this many seconds, even with the program's caution."""
+    points = POINTS[form["pattern"]]
+    for seconds in range(1, min(900, int(LIMIT / peak_rate(form, name, cautious_share))) + 1):
+        most = int(min(within / (seconds + overhead), 999)) // points * points
+        if most > 0 and signal_to_noise(form, name, seconds, most, ROUNDING) >= goal:
+            return True
+
+    return False
+
+
+def judge(entered, printed, seen):
+    form = working_form(entered, printed)
     judge_setup(form, printed)
     points = POINTS[form["pattern"]]
     overhead = READOUTS[form["readout"]][1] + (8 if points > 1 else 0)
@@ -156,14 +189,19 @@ def judge(form, printed, seen):
             judge_estimates(form, printed, name, seconds, count)
             total += 35 + count * (seconds + overhead)
 
-        # Even with the program's caution, no other plan would be quicker.
-        for other in range(1, min(900, int(LIMIT / peak_rate(form, name, cautious_share))) + 1):
-            quicker = (count * (seconds + overhead) - 1) // (other + overhead) if name in runs else 999
-            most = min(quicker, 999) // points * points
-            assert most == 0 or signal_to_noise(form, name, other, most, ROUNDING) < goal
+        quicker = count * (seconds + overhead) - 1 if name in runs else math.inf
+        assert not can_reach(form, name, goal, quicker, overhead)
 
     assert not runs or re.search(rf"^Total +{clock(total)}$", printed, re.MULTILINE)
-    verdict = "INCOMPLETE" if len(runs) < 5 else "FITS" if total <= round(form["hours"] * 3600) else "TOO LONG"
+    spare = round(form["hours"] * 3600) - total
+    for name, (count, seconds) in runs.items():
+        if form["fitting"] and name not in form["held"]:
+            goal = form["bands"][name][2]
+            assert spare >= 0 or goal == 1
+            assert not can_reach(form, name, goal + 1, count * (seconds + overhead) + spare, overhead)
+
+    is_lowered = any(form["bands"][name][2] < entered["bands"][name][2] for name in runs)
+    verdict = "INCOMPLETE" if len(runs) < 5 else "TOO LONG" if spare < 0 else "REDUCED" if is_lowered else "FITS"
     assert f"\n{verdict}: " in printed
     seen[verdict] += 1
 
@@ -191,9 +229,20 @@ def extreme_forms():
             }
 
 
+def all_forms(draw):
+    # This is the longest fit, as every filter rises to 299 and may take any length of exposure.
+    longest = {
+        "seeing": (5, 5), "airmass": (1, 1), "cloud": 0, "hours": 1000,
+        "pattern": 2, "moon": 0, "readout": 0, "bands": dict.fromkeys(FILTERS, (18, None, 1000)),
+    }
+    for form in [longest, *extreme_forms(), *(random_form(draw) for _ in range(60))]:
+        held = [name for name in FILTERS if form is not longest and draw.random() < 0.2]
+        for fitting in (False, True):
+            yield {**form, "held": held, "fitting": fitting}
+
+
 seen = Counter()
-draw = random.Random(1)
-for form in [*extreme_forms(), *(random_form(draw) for _ in range(60))]:
+for form in all_forms(random.Random(1)):
     printed = print_request(form)
     try:
         judge(form, printed, seen)
@@ -202,4 +251,4 @@ for form in [*extreme_forms(), *(random_form(draw) for _ in range(60))]:
         raise
 
 print(dict(seen))
-assert len(seen) == 5, "some outcome was never tried"
+assert len(seen) == 6, "some outcome was never tried"
