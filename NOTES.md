@@ -68,7 +68,7 @@ None.
 ### Fitting
 - While fitting, each wanted filter is planned for a working goal. A held filter's is the one that
   was entered, and every other starts at 1. One that can't reach that starting goal is unreachable,
-  and that's the goal that is named.
+  and that's the goal that's named, in its row of the request too.
 - Of the rest that aren't held or finished, the one whose working goal is the smallest fraction of
   its entered goal is raised by 1, compared exactly, with ties in the order u, g, r, i, z. If the new
   goal is unreachable, or the whole request would overrun the award, that filter is finished

@@ -12,11 +12,11 @@ A request has one acquisition however long it is, so it isn't split into nights.
 
 It opens with a worked example, and needs a terminal of 80 by 24 to show everything:
 
-    ╭ Filters ─────────────────────────────────────────────────────────────────────╮
-    │    Use  Target  Neighbor Goal  │   Exposures    S/N       Time  Main noise   │
-    │ u  no   24.80   17.30    5     │                                             │
-    │ g  yes  24.10   15.90    20    │   24 × 85 s   20.0    0:54:00  sky          │
-    │ r  yes  23.50   15.20    20    │   36 × 38 s   20.1    0:52:48  sky          │
+    ╭ Filters. Fitting is off (f toggles). Held: none (h toggles) ─────────────────╮
+    │    Use  Target  Neighbor Goal       │  Exposures   S/N      Time  Main noise │
+    │ u  no   24.80   17.30    5          │                                        │
+    │ g  yes  24.10   15.90    20         │  24 × 85 s  20.0   0:54:00  sky        │
+    │ r  yes  23.50   15.20    20         │  36 × 38 s  20.1   0:52:48  sky        │
 
 The S/N holds only if the neighbor is far enough away. The noise panel and the request give that
 *clear distance* for each planned filter whose neighbor could spoil it. From there on, the
@@ -29,13 +29,48 @@ has a limit: stars are taken as Gaussians, and real ones have wider wings, so le
 | Digits, then Enter | Replace a number. Esc cancels, and Enter or Backspace edits the one that's there |
 | `+`, `-`, Space | Step a number or a choice. Space is only for choices. Just before a digit or a point, `+` or `-` is the number's sign instead |
 | Delete | Say that there's no neighbor, or clear the name |
+| `f` | Turn fitting on or off, from the form or the request's page |
+| `h` | Hold the goal in the cursor's row, or let it go |
 | `r`, `t`, Esc | Show the operator's request, the instrument's tables, or the form again |
 | `q` | Print the request and quit. Ctrl-C quits without it |
 
-While the cursor is on the target's name, letters are typed into it.
+On the target's name, or while you're typing a number, letters are typed and aren't commands.
+
+## Fitting the goals to the award
+Press `f`, and the form finds the quality that your award buys, keeping your goals in proportion.
+Each filter is then planned for a *working goal*, which follows every edit. What you entered stays
+as it is. Press `h` in a filter's row to hold its goal, so that only the others give way.
+
+A working goal that isn't held starts at 1. The one that's the smallest fraction of its entered goal
+is raised by 1, again and again, until none can be raised within the award. So with time to spare, a
+goal may pass the one that you entered.
+
+For example, the opening form takes 2:29:33. Enter an award of 2 hours and press `f`, and its goals
+of 20, 20 and 15 become 18, 17 and 13. If you need all of r's, press `h` in its row:
+
+    ╭ Filters. Fitting is on (f toggles). Held: r (h toggles) ─────────────────────╮
+    │    Use  Target  Neighbor Goal    Fit│  Exposures   S/N      Time  Main noise │
+    │ u  no   24.80   17.30    5          │                                        │
+    │ g  yes  24.10   15.90    20    → 16 │  16 × 82 s  16.0   0:35:12  sky        │
+    │ r  yes  23.50   15.20    20    = 20 │  36 × 38 s  20.1   0:52:48  sky        │
+    │ i  yes  23.10   14.90    15    → 12 │  16 × 38 s  12.0   0:23:28  sky        │
+
+    REDUCED: g, i lowered. Takes 1:58:13 of the 2:00:00 awarded.
+
+A working goal follows `→`, or `=` if it's held. A held row that isn't being fitted says `held`.
+The request gives both goals, says which were lowered, and says if no award could buy one.
+
+| The first verdict that applies | While fitting, it means |
+|-|-|
+| EMPTY | No filter is wanted |
+| INCOMPLETE | A filter can't reach its held goal, or else even 1. The rest are still fitted |
+| TOO LONG | Even the held goals, with 1 for each of the others, overrun the award |
+| REDUCED | It's within the award, but a working goal is below the one entered |
+| FITS | It's within the award, and no goal is lowered |
 
 ## What's proved
-For every form that can be entered, about each filter:
+For every form that can be entered, about each filter and its goal, which while fitting is its
+working goal:
 - No planned exposure takes a pixel past the limit, at any seeing, airmass and cloud in the ranges
   entered.
 - Each plan reaches its S/N at any seeing, airmass and cloud in those ranges.
@@ -55,8 +90,19 @@ And about the whole request:
 - The total is the acquisition plus every filter change, exposure, readout and offset, and the
   expenses add up to it.
 - It's incomplete exactly when a filter that's wanted is unreachable, and empty when none is wanted.
-  Otherwise it fits if it takes no longer than the award, and is too long if not.
-- Working out the plans, the steps, the times and the verdict can't overflow or panic.
+  Otherwise it's too long if it overruns the award. If not, it's reduced if a goal was lowered, and
+  fits if none was.
+- Working out the fit, the plans, the steps, the times and the verdict can't overflow or panic.
+
+And about fitting:
+- It changes nothing but the goals of filters that are wanted and not held, and nothing at all while
+  it's off. It always comes to an end.
+- A fitted request overruns the award only if every goal is the one that it started at.
+- No goal that isn't held could be raised by 1, and still be reached within the award.
+- If the form fits as entered, no goal is lowered.
+- A filter is left out only at its starting goal.
+- The filters that are listed as lowered are just the planned ones whose working goals are below
+  those entered.
 
 The proofs start from the instrument's tables, the rates of light, the widths of images and a
 Gaussian's share of a pixel or a circle, as the program has them. They stop at the plans, steps and
@@ -66,8 +112,9 @@ That model leaves the neighbor's light out of the noise, so a neighbor inside th
 can give a lower S/N than is promised. It also overstates the fullest pixel, so "sooner" and
 "unreachable" are judged with that margin. NOTES.md has its size.
 
-One thing is proved of the screen: in the upper fields, the filter that's picked for the noise panel
-is wanted, and none is picked only if none is wanted. Which one, and drawing it, are only tested.
+Two things are proved of the screen. The request that it keeps is always for the form as it now
+stands. And in the upper fields, the filter that's picked for the noise panel is wanted, and none is
+picked only if none is wanted. Which one, and drawing it, are only tested.
 
 ## What's only tested
 - The tables, and turning magnitudes and the sky into those rates and widths. The rates are compared
@@ -76,13 +123,15 @@ is wanted, and none is picked only if none is wanted. Which one, and drawing it,
   neighbor's light at that distance is summed over the circle, to see that it's faint enough.
 - The S/N, signal, noise shares, peak percentage and cycles that are shown, which star is blamed for
   an overload, the advice for an unreachable goal, and how the total is divided among the expenses.
+- That a fit keeps the goals in proportion, and how it breaks ties. For generated forms, it's
+  compared with a slow model that plans the whole request again at every step.
 - The printed request and the screen. For generated forms, the tests compare the setup and each
   filter's figures with what was entered and planned, and follow the printed steps as an operator
   would.
 - The keys, and that showing or printing a form doesn't panic. Generated numbers, with and without
   a sign, are typed key by key, to see that each is entered as typed or changes nothing.
 - All of it together: test/model.py types forms into the built program, and judges what it prints
-  by a separate model.
+  by a separate model, with fitting off and on.
 
 ## What's checked as it runs
 A number is checked against its field's range when it's entered, and refused if it's outside.
@@ -92,9 +141,10 @@ A number is checked against its field's range when it's entered, and refused if 
 |-|-|
 | instrument, form | The instrument's tables, and what the astronomer enters |
 | light, saturation, noise | Rates of light, the longest safe exposure, and signal and noise |
-| noise_proofs | Why a plan for the poorest conditions is enough for all the others |
+| noise_proofs | Why a plan for the poorest conditions is enough for all the others, and for any lower goal |
 | clearance | How far away the neighbor has to be |
 | plan, request | One filter's exposures, and the whole sequence with its verdict |
+| fit, fit_proofs | The working goals that the award buys, and what's promised of them |
 | wording, report, handbook | Shared phrases, the operator's request and the page of tables |
 | advice | What to try when a goal is unreachable |
 | fields, app, keys | Editing the form |
