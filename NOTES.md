@@ -81,7 +81,7 @@ None.
   each that was lowered gets a sentence with both numbers. If its entered goal is unreachable, it
   says that no award could buy it, and gives the obstacle.
 - Fitting starts off, and no goal starts held. `f` does nothing on the page of tables, or on a form
-  that's asking for more room.
+  that's asking for more room. On the request's page, it works at any size.
 - `h` counts as changing its filter, and `f` changes none. A hold lasts until it's let go, even while
   its filter isn't wanted, and a held goal can still be edited. With fitting off, the printed request
   says nothing of holds.

@@ -620,7 +620,17 @@ test "keys change the form just when its fields are on the screen" (choices: [u8
     expect after("+", size).state.form != Form {}
   } else {
     state = after(keys_for(choices), size).state
-    expect state.form == Form {} and state.draft is none and state.field == App.new().field
+    expect state.draft is none and state.field == App.new().field
+
+    // The request's page is shown at any size, and f works there.
+    var is_fitting = false
+    for at, choice in choices {
+      if keys_for([choice]) == "f" and after(keys_for(choices[..at]), size).state.page is :request {
+        is_fitting = not is_fitting
+      }
+    }
+
+    expect state.form == Form { is_fitting }
   }
 }
 
@@ -643,6 +653,7 @@ test "f works on the form and the request's page, where its effect can be seen" 
   expect after("f").shows("Fitting is on") and after("ff").state == after("").state
   expect after("rf").shows("The goals were fitted") and not after("frf").shows("fitted")
   expect after("tf").state.form == Form {} and after("f", (79, 24)).state.form == Form {}
+  expect after("rf", (79, 16)).shows("The goals were fitted")
 }
 
 test "h holds the goal from anywhere in a filter's row, and only there" {
