@@ -1,7 +1,6 @@
 // Finds the goals that the award buys, in proportion to those that were entered.
 part fit_proofs
 
-import arrays
 import ./form { Band, Form, Goal }
 import ./instrument { Filter }
 import ./plan
@@ -48,7 +47,8 @@ fn share_out(entered: Form) -> Shares {
 
   claim is_on_course(entered, result)
 
-  var shares = arrays.map(Filter.all, filter => starting_share(entered, filter))
+  var shares = [Share { goal: 1, seconds: 0, is_rising: false }; 5]
+  for at, filter in Filter.all { shares[at] = starting_share(entered, filter) }
   while furthest_behind(entered, shares) is some(filter) {
     invariant every other in Filter.all { is_sound(entered, shares, other) }
 
