@@ -1,7 +1,10 @@
 # Notes
 
 ## Open questions
-None.
+- What should happen when 10 s would overload the detector, as it would in r on the opening form
+  with a neighbor of magnitude 13? Rule 1 outranks lengthening, so for now those exposures are
+  lengthened only to the longest that's safe, and are still unevenly lit. The filter isn't refused,
+  because of rule 5, and there's no warning beyond the noise panel's "Safe up to".
 
 ## Rules that must always hold
 1. No exposure overloads the detector, even in the sharpest, clearest conditions that I entered.
@@ -10,7 +13,8 @@ None.
 4. A plan gives the quality that I asked for, even in the poorest conditions that I entered. While
    fitting, that's its working goal.
 5. If no plan can give that quality, I'm told so plainly, and never when one could.
-6. No plan takes longer than it has to.
+6. No plan takes longer than it has to, except that exposures of less than 10 s are lengthened to
+   10 s, or as far as rule 1 allows, and keep their count.
 7. I'm never told that a request fits my award when it's too long or lacks a filter.
 8. Wherever the noise panel or the request promises an S/N that the neighbor could spoil, it gives
    the clear distance, and never understates it.
@@ -20,6 +24,8 @@ None.
 11. Fitting never alters what I entered, and a held goal is never changed.
 12. If my form fits as entered, no goal is lowered. If one is lowered, I'm told so, and never told
     FITS.
+13. A lengthened plan still reaches its goal, and the total, the verdict and the fit count its whole
+    time.
 
 ## Other rules
 - Seeing and airmass are ranges, whose ends may be entered in either order. Seeing is the width of
@@ -46,6 +52,8 @@ None.
   obstacle that's named. Another obstacle may lie behind that one.
 - Filters run in the order u, g, r, i, z, and each has one exposure length. Of two plans that take
   the same time, the one with longer exposures is chosen.
+- Every figure that's shown for a lengthened plan is its own, except the clear distance. That
+  follows the goal, so it protects the goal and not the higher S/N that's shown.
 - Overheads never overlap. The first filter costs a change, and the last exposure of a pattern
   costs an offset back to its first point. A request with no exposures has no acquisition.
 - A number that's out of range, or needs more places than its field has, is refused and never
@@ -73,6 +81,8 @@ None.
   its entered goal is raised by 1, compared exactly, with ties in the order u, g, r, i, z. If the new
   goal is unreachable, or the whole request would overrun the award, that filter is finished
   instead. This repeats until all are finished, so a working goal may pass the entered one.
+- Each goal that's tried costs what its lengthened plan takes, and so do the starting goals. If
+  those overrun, no goal is raised, even where that would add no time.
 - The fit follows every edit with no lag that can be noticed, even with five filters and 1000 hours.
 - The verdict is the first that applies of EMPTY, INCOMPLETE, TOO LONG (the starting goals overrun),
   REDUCED (a working goal is below its entered goal) and FITS. An INCOMPLETE verdict doesn't say that
