@@ -78,6 +78,9 @@ pub const flat_field_precision = 100
 // The shutter takes whole seconds. Cosmic rays spoil an exposure that's longer than this.
 pub const longest_exposure = 900
 
+// The shutter takes a moment to open and close, so an exposure shorter than this is unevenly lit.
+pub const shortest_even_exposure = 10
+
 // The most exposures that the sequencer takes through one filter.
 pub const most_exposures = 999
 

@@ -101,7 +101,7 @@ pub fn choose(form: Form, filter: Filter) -> Plan {
   if longest == 0 { return :unreachable(:too_bright) }
 
   if quickest(form, Aperture(form, filter), band.goal, longest) is some(found) {
-    return :exposures(found)
+    return :exposures(lengthened(found, longest))
   }
 
   if band.goal * band.goal >= noise.squared_ceiling(form.pattern) {
@@ -110,6 +110,12 @@ pub fn choose(form: Form, filter: Filter) -> Plan {
 
   most = instrument.most_exposures - instrument.most_exposures % form.pattern.points
   :unreachable(:too_faint(Exposures { seconds: longest, count: most }))
+}
+
+// Short exposures are lengthened so that they're evenly lit, but never past what's safe.
+fn lengthened(exposures: Exposures, longest: Seconds) -> Exposures {
+  shortest = min(instrument.shortest_even_exposure, longest)
+  Exposures { ..exposures, seconds: max(exposures.seconds, shortest) }
 }
 
 // Tries every length, since whole patterns make the time jump about as the length grows. Of two

@@ -1,5 +1,6 @@
 import ./form { Band, Magnitude, Sky, TargetMagnitude }
 import ./noise { Budget }
+import ./samples { Sample }
 
 fn asking(target: TargetMagnitude, neighbor: Magnitude?, goal: Goal) -> Form {
   Form { bands: [Band { target, neighbor, goal }; 5] }
@@ -18,7 +19,48 @@ test "a bright neighbor forces more and shorter exposures" {
 
 test "an easy goal still gets a whole pattern" {
   pattern = each(Pattern.all)
-  expect choose(Form { ..asking(16, none, 1), pattern }, :r) == exposures(pattern.points, 1)
+  expect choose(Form { ..asking(16, none, 1), pattern }, :r) == exposures(pattern.points, 10)
+}
+
+test "short exposures are lengthened only as far as is safe" {
+  (neighbor, seconds): (Magnitude, Seconds) =
+    each((11.5, 1), (12, 2), (13, 5), (13.65, 9), (13.7, 10), (13.8, 10))
+
+  expect choose(asking(19, neighbor, 20), :r) == exposures(4, seconds)
+}
+
+test "a target's own light can keep its exposures short" {
+  expect choose(asking(13, none, 20), :r) == exposures(4, 5)
+}
+
+test "lengthened exposures keep their count, even if that's several cycles" {
+  // 8 × 8 s would reach the goal, and 11 s is the longest that's safe.
+  expect choose(asking(21.5, 13.8, 20), :r) == exposures(8, 10)
+}
+
+// The rules in NOTES.md, one after the other: the quickest plan, and then a second at a time.
+fn slowly_chosen(form: Form, filter: Filter) -> Exposures? {
+  band = form.band(filter)
+  aperture = Aperture(form, filter)
+  safe = List
+    .filled_by(900, at => at + 1)
+    .filter(seconds => saturation.peak_electrons(filter, band, form.sky, seconds) <= 90_000)
+  candidates = safe.filter_map(seconds => {
+    needed = try aperture.fewest_exposures(form.pattern, seconds, band.goal)
+    Exposures { seconds, count: try Count.of(needed.round_up(form.pattern.points)) }
+  })
+
+  var chosen = try candidates.min_by(each => (duration(form, each), -each.seconds))
+  while chosen.seconds < 10 and safe.has(chosen.seconds + 1) { chosen.seconds += 1 }
+  chosen
+}
+
+test "a plan is the quickest, lengthened if it's short" (sample: Sample, filter: Filter) {
+  form = sample.form()
+  match choose(form, filter) {
+    :exposures(chosen) => expect slowly_chosen(form, filter) == chosen
+    :unreachable(_) => expect slowly_chosen(form, filter) is none
+  }
 }
 
 test "each obstacle is told apart" {

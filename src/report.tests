@@ -276,7 +276,7 @@ test "a fitted request gives both goals, marks those held and says what was lowe
     EXPOSURE REQUEST for an unnamed target
     Kestrel imager, 2.5 m telescope
 
-    INCOMPLETE: z unreachable. The rest is 0:37:41 over the award.
+    INCOMPLETE: z unreachable. The rest is 0:38:45 over the award.
     S/N 1 can't be reached in z, so it's left out.
       The neighbor overloads the detector even in 1 s, the shortest exposure.
     The goal in r was lowered from 250 to 1.

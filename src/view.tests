@@ -784,12 +784,13 @@ test "the fit follows the award, from just too little to more than can be spent"
 
 test "starting goals that overrun are shown, and are too long" {
   held = after("").set(:awarded, "1").hold(:g).hold(:r).then("f")
-  expect held.working_goals() == [20, 20, 1] and held.shows("→ 1  │    4 × 2 s")
-  expect held.has_line("TOO LONG: takes 1:57:01 of the 1:00:00 awarded, which is 0:57:01 over.")
+  expect held.working_goals() == [20, 20, 1] and held.shows("→ 1  │   4 × 10 s")
+  expect held.has_line("TOO LONG: takes 1:57:33 of the 1:00:00 awarded, which is 0:57:33 over.")
   expect held.then("r").shows("The goal in i was lowered from 15 to 1.")
 
   tiny = after("f").set(:awarded, "0.2")
-  expect tiny.working_goals() == [1, 1, 1] and tiny.shows("TOO LONG: takes 0:17:17")
+  expect tiny.working_goals() == [1, 1, 1] and tiny.shows("TOO LONG: takes 0:18:45")
+  expect tiny.frame.text().count("4 × 10 s") == 3
 }
 
 test "the rest are fitted when a filter is unreachable" {

@@ -29,6 +29,7 @@ PATTERN_NAMES = ["box", "dice", "grid", "stare", "pair"]
 READOUT_NAMES = ["slow", "fast"]
 MOON_NAMES = ["dark", "gray", "bright"]
 LIMIT = 90_000
+EVEN = 10  # Shorter exposures are lengthened to this many seconds, as far as is safe.
 
 # The program rounds extinction to 0.01 mag, and the aperture to whole pixels, both to the safe side.
 ROUNDING = 10 ** 0.004
@@ -55,8 +56,12 @@ def true_share(sigma):
     return math.erf(0.5 / sigma / math.sqrt(2)) ** 2
 
 
+def center_share(sigma):
+    return 1 / (2 * math.pi * sigma**2)
+
+
 def cautious_share(sigma):
-    return 1.0001 * ROUNDING / (2 * math.pi * sigma**2)
+    return 1.0001 * ROUNDING * center_share(sigma)
 
 
 def signal_to_noise(form, name, seconds, count, dimming=1):
@@ -158,11 +163,16 @@ def working_form(entered, printed):
     return {**entered, "bands": bands}
 
 
+def longest_safe(form, name, share_of_pixel):
+    return min(900, int(LIMIT / peak_rate(form, name, share_of_pixel)))
+
+
 def can_reach(form, name, goal, within, overhead):
-    """Whether some plan reaches the goal within this many seconds, even with the program's caution."""
+    """Whether some plan, once lengthened, reaches the goal within this many seconds, even with the program's caution."""
     points = POINTS[form["pattern"]]
-    for seconds in range(1, min(900, int(LIMIT / peak_rate(form, name, cautious_share))) + 1):
-        most = int(min(within / (seconds + overhead), 999)) // points * points
+    shortest = min(EVEN, longest_safe(form, name, center_share))
+    for seconds in range(1, longest_safe(form, name, cautious_share) + 1):
+        most = int(min(within / (max(seconds, shortest) + overhead), 999)) // points * points
         if most > 0 and signal_to_noise(form, name, seconds, most, ROUNDING) >= goal:
             return True
 
@@ -184,6 +194,9 @@ def judge(entered, printed, seen):
         if name in runs:
             count, seconds = runs[name]
             assert seconds * peak_rate(form, name, true_share) <= LIMIT
+            assert seconds >= min(EVEN, longest_safe(form, name, cautious_share))
+            if seconds <= EVEN:
+                seen["at 10 s" if seconds == EVEN else "kept short"] += 1
             assert count % points == 0 and 1 <= count <= 999 and 1 <= seconds <= 900
             assert signal_to_noise(form, name, seconds, count) >= goal * (1 - 1e-9)
             judge_estimates(form, printed, name, seconds, count)
@@ -251,4 +264,4 @@ for form in all_forms(random.Random(1)):
         raise
 
 print(dict(seen))
-assert len(seen) == 6, "some outcome was never tried"
+assert len(seen) == 8, "some outcome was never tried"
