@@ -819,3 +819,59 @@ test "f and h are letters in the name, and a hold matters only in a row and whil
   expect at_moon.then("h").state == at_moon.state
   expect after("h").printed() == after("").printed()
 }
+
+test "short exposures are lengthened, and every figure but the clear distance follows" {
+  screen = after("19\r")
+  expect screen.has_line("r yes 19.00 15.20 20 4 × 10 s 111.5 0:04:00 target")
+  expect screen.shows_all([
+    "24 × 85 s",
+    "24 × 40 s",
+    "Peak pixel  25% of the limit",
+    "Signal      32661 e-",
+    "Noise       293 e-",
+    "Neighbor must be ≥ 3.1 arcsec away",
+    "FITS: takes 1:40:45",
+  ])
+
+  lines = screen.printed().lines().map(line => line.words().list().join(" "))
+  expect lines.has("r 19.00 15.20 20 111.5 32661 293 25% target")
+  expect lines.has("Clear distance in r: the S/N needs the neighbor at least 3.1 arcsec away.")
+  expect lines.has("5 1:00:10 0:04:00 Expose 4 × 10 s: 1 cycle of the box pattern")
+  expect lines.has("Total 1:40:45")
+}
+
+test "9 s is lengthened, and 10 s and 11 s are left alone" {
+  (target, exposures) = each(("21.3", " 4 × 10 s"), ("21.4", " 4 × 10 s"), ("21.45", " 4 × 11 s"))
+  expect after("{target}\r").shows(exposures)
+}
+
+test "a bright neighbor keeps exposures short, and the noise panel gives the limit" {
+  expect after("19\t13\r").shows_all([" 4 × 5 s", "Safe up to  5 s"])
+}
+
+fn with_bright_targets() -> Screen {
+  after("").set(:target(:g), "19").set(:target(:r), "19").set(:target(:i), "19")
+}
+
+test "a stare's single exposure is lengthened" {
+  screen = with_bright_targets().go_to(:pattern).then("--").go_to(:readout).then(" ")
+  expect screen.frame.text().count(" 1 × 10 s") == 3 and screen.shows("FITS: takes 0:07:51")
+}
+
+test "lengthening can make a request too long, and fitting doesn't undo it" {
+  entered = with_bright_targets().set(:awarded, "0.3")
+  screen = entered.then(each("", "f"))
+  expect screen.frame.text().count(" 4 × 10 s") == 3
+  expect screen.has_line("TOO LONG: takes 0:18:45 of the 0:18:00 awarded, which is 0:00:45 over.")
+  expect entered.then("f").working_goals() == [1, 1, 1]
+}
+
+test "a fit rises through the goals whose plans are lengthened" {
+  screen = with_bright_targets().set(:awarded, "0.32").then("f")
+  expect screen.shows_all([
+    "→ 125│   4 × 12 s",
+    "→ 122│   4 × 13 s",
+    "→ 91 │   4 × 11 s",
+    "FITS: takes 0:19:09",
+  ])
+}
