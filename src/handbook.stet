@@ -28,6 +28,7 @@ fn filter_table() -> Text {
 fn detector_table() -> Text {
   readouts = Readout.all.map(mode => "{mode.name} {mode.seconds} s, noise {mode.noise} e-")
   patterns = Pattern.all.map(pattern => "{pattern.name} {pattern.points}")
+  even = instrument.shortest_even_exposure
   rows: List<List<Text>> = [
     ["Pixels", "{instrument.pixels_per_arcsecond} to the arcsecond"],
     ["Pixel limit", "{instrument.pixel_limit.with_commas()} e-"],
@@ -38,6 +39,7 @@ fn detector_table() -> Text {
       "Exposures",
       "1 to {instrument.longest_exposure} s, up to {instrument.most_exposures} a filter",
     ],
+    ["", "short ones are lengthened to {even} s, or as far as is safe"],
     ["Pattern points", patterns.join(", ")],
   ]
   unicode.format_table(rows, [])

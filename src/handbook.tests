@@ -15,6 +15,7 @@ test "the whole page" {
     Flat field      good to 1 part in 100 at each point
     Readout         slow 42 s, noise 4 e-; fast 12 s, noise 9 e-
     Exposures       1 to 900 s, up to 999 a filter
+                    short ones are lengthened to 10 s, or as far as is safe
     Pattern points  stare 1, pair 2, box 4, dice 5, grid 9
 
     Acquisition     300 s, once

@@ -578,6 +578,7 @@ test "so is a row with the widest figures" {
 test "the instrument's tables fit on a standard screen" {
   screen = after("t")
   expect screen.shows("90,000 e-") and screen.shows("8 s after each exposure, except in a stare")
+  expect screen.has_line("short ones are lengthened to 10 s, or as far as is safe")
 }
 
 test "other pages don't edit the form, and Esc goes back to it" {
