@@ -1,5 +1,5 @@
 // Why exposures that reach their goal in the poorest conditions reach it in all the others, and
-// reach any lower goal.
+// reach any lower goal, and still reach it if they're lengthened.
 part of noise
 
 proof fn only_the_poorest_matters(form: Form, filter: Filter, seconds: Seconds, count: Count) {
@@ -115,4 +115,32 @@ proof fn lower_goal_is_clearer(
   claim is_clear_of_noise(signal, background, pattern, lower)
 
   prove lower * lower <= goal * goal
+}
+
+pub proof fn as_much_time_in_fewer_is_enough(
+  aperture: Aperture,
+  pattern: Pattern,
+  taken: Exposures,
+  other: Exposures,
+  goal: Goal,
+) {
+  require reaches(aperture, pattern, taken.seconds, taken.count, goal)
+  require other.seconds * other.count >= taken.seconds * taken.count and other.count <= taken.count
+  claim reaches(aperture, pattern, other.seconds, other.count, goal)
+
+  // The goal is met when `time * (time * gain - loss) >= reading * count`.
+  spec weight = goal * goal * per_electron * squared_ceiling(pattern)
+  spec gain = aperture.target * aperture.target * (squared_ceiling(pattern) - goal * goal)
+  spec loss = weight * (aperture.target + aperture.sky + aperture.dark)
+  spec reading = weight * aperture.readout
+  spec time = taken.seconds * taken.count
+  spec more = other.seconds * other.count
+  prove time * (time * gain - loss) >= reading * taken.count
+  time_pays(time, more, gain, loss)
+  prove more * (more * gain - loss) >= reading * other.count
+}
+
+proof fn time_pays(time: Int, more: Int, gain: Int, loss: Int) {
+  require 0 < time <= more and loss >= 0 and time * (time * gain - loss) >= 0
+  claim more * (more * gain - loss) >= time * (time * gain - loss)
 }

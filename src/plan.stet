@@ -1,4 +1,6 @@
 // Chooses the length and the number of exposures for one filter.
+part plan_proofs
+
 import ./form { Form, Goal }
 import ./instrument { Filter, Pattern }
 import ./noise { Aperture, Count, Exposures, Seconds }
@@ -24,6 +26,18 @@ pub spec fn would_do(form: Form, filter: Filter, seconds: Seconds, count: Count)
 // Whether any length and count that the instrument allows would do.
 pub spec fn is_reachable(form: Form, filter: Filter) -> Bool {
   any seconds: Seconds, count: Count { would_do(form, filter, seconds, count) }
+}
+
+// Whether exposures need no lengthening: they're at least 10 s, or another second isn't safe.
+spec fn is_long_enough(form: Form, filter: Filter, seconds: Seconds) -> Bool {
+  seconds >= 10 or not saturation.is_safe(filter, form.band(filter), form.sky, seconds + 1)
+}
+
+// Whether these are the quickest exposures that would do, however short they are.
+spec fn is_quickest(form: Form, filter: Filter, found: Exposures) -> Bool {
+  would_do(form, filter, found.seconds, found.count) and every seconds: Seconds, count: Count {
+    if would_do(form, filter, seconds, count) { is_no_worse(form, found, seconds, count) }
+  }
 }
 
 // Whether what an obstacle tells the astronomer is so, and none that's listed before it applies.
@@ -74,9 +88,17 @@ pub fn choose(form: Form, filter: Filter) -> Plan {
   claim if result is :exposures(chosen) { would_do(form, filter, chosen.seconds, chosen.count) }
   claim (result is :exposures(_)) == is_reachable(form, filter)
 
-  // If anything would do, there's a plan, and it's no slower.
+  // It has the quickest plan's count, and its length too unless that's under 10 s.
+  claim if result is :exposures(chosen) {
+    is_long_enough(form, filter, chosen.seconds) and any seconds: Seconds {
+      is_quickest(form, filter, Exposures { seconds, count: chosen.count })
+        and seconds <= chosen.seconds <= max(seconds, 10)
+    }
+  }
+
+  // It's no slower than any plan that needs no lengthening.
   claim every seconds: Seconds, count: Count {
-    if would_do(form, filter, seconds, count) {
+    if would_do(form, filter, seconds, count) and is_long_enough(form, filter, seconds) {
       result is :exposures(chosen)
         and chosen.count * cadence(form, chosen.seconds) <= count * cadence(form, seconds)
     }
@@ -101,6 +123,9 @@ pub fn choose(form: Form, filter: Filter) -> Plan {
   if longest == 0 { return :unreachable(:too_bright) }
 
   if quickest(form, Aperture(form, filter), band.goal, longest) is some(found) {
+    prove band.goal < 300
+    proof lengthening_wastes_nothing(form, Aperture(form, filter), band.goal, longest, found)
+    prove is_quickest(form, filter, found)
     return :exposures(lengthened(found, longest))
   }
 
@@ -217,5 +242,6 @@ pub proof fn lower_goal_is_no_slower(lower: Form, higher: Form, filter: Filter) 
       higher.band(filter).goal,
     )
     prove would_do(lower, filter, more.seconds, more.count)
+    prove is_long_enough(lower, filter, more.seconds)
   }
 }

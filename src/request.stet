@@ -38,7 +38,7 @@ pub type Request {
     mentions(@runs, @refusals, filter) == if @form.band(filter).is_wanted { 1 } else { 0 }
   }
 
-  // The runs take as long as the quickest plans for the filters that are wanted.
+  // The runs take as long as the chosen plans for the filters that are wanted.
   claim @runs.sum(run => time_for_run(@form, run))
     == Filter.all.sum(filter => time_for_filter(@form, filter))
 

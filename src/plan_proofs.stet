@@ -1,0 +1,92 @@
+// Why a lengthened plan reaches its goal, and why no other with exposures as long is quicker.
+//
+// That keeps a lower goal from ever costing more than a higher one, which fitting relies on.
+part of plan
+
+proof fn lengthening_wastes_nothing(
+  form: Form,
+  aperture: Aperture,
+  goal: Goal,
+  longest: Seconds,
+  found: Exposures,
+) {
+  require is_best_up_to(form, aperture, goal, longest, found)
+
+  spec even = lengthened(found, longest)
+  claim noise.reaches(aperture, form.pattern, even.seconds, even.count, goal)
+  claim every seconds in min(10, longest)..=longest, count: Count {
+    if completes(form, aperture, goal, seconds, count) { is_no_worse(form, even, seconds, count) }
+  }
+
+  noise.as_much_time_in_fewer_is_enough(aperture, form.pattern, found, even, goal)
+  if found.seconds < min(10, longest) {
+    prove every seconds in min(10, longest)..=longest, count: Count {
+      if completes(form, aperture, goal, seconds, count) { is_no_worse(form, even, seconds, count) }
+    } by {
+      short_plan_has_the_fewest(form, aperture, goal, longest, found, Exposures { seconds, count })
+    }
+  }
+}
+
+// Whether exposures finish the pattern and reach the goal.
+spec fn completes(form: Form, aperture: Aperture, goal: Goal, seconds: Int, count: Int) -> Bool {
+  count % form.pattern.points == 0 and noise.reaches(aperture, form.pattern, seconds, count, goal)
+}
+
+spec fn is_best_up_to(
+  form: Form,
+  aperture: Aperture,
+  goal: Goal,
+  longest: Seconds,
+  found: Exposures,
+) -> Bool {
+  found.seconds <= longest
+    and completes(form, aperture, goal, found.seconds, found.count)
+    and every seconds in 1..=longest, count: Count {
+      if completes(form, aperture, goal, seconds, count) {
+        is_no_worse(form, found, seconds, count)
+      }
+    }
+}
+
+// A readout takes longer than a short exposure. So if fewer exposures could reach the goal, sharing
+// the same time among fewer would have been quicker.
+proof fn short_plan_has_the_fewest(
+  form: Form,
+  aperture: Aperture,
+  goal: Goal,
+  longest: Seconds,
+  found: Exposures,
+  other: Exposures,
+) {
+  require is_best_up_to(form, aperture, goal, longest, found)
+  require found.seconds < min(10, longest) and other.seconds <= longest
+  require completes(form, aperture, goal, other.seconds, other.count)
+  claim found.count <= other.count
+
+  if other.count < found.count {
+    spec fewer = condensed(form, found, other)
+    if fewer.seconds <= other.seconds {
+      noise.as_much_time_in_fewer_is_enough(aperture, form.pattern, found, fewer, goal)
+      prove is_no_worse(form, found, fewer.seconds, fewer.count)
+    } else {
+      prove is_no_worse(form, found, other.seconds, other.count)
+    }
+  }
+}
+
+// At least as much time on the target in fewer cycles, each as little longer as it can be.
+spec fn condensed(form: Form, found: Exposures, other: Exposures) -> Exposures {
+  opaque
+
+  require found.seconds < 10 and other.count < found.count
+  require found.count % form.pattern.points == 0 and other.count % form.pattern.points == 0
+  claim result.count < found.count and result.count % form.pattern.points == 0
+  claim result.seconds * result.count >= found.seconds * found.count
+  claim duration(form, result) < duration(form, found)
+  claim result.seconds == found.seconds + 1 or result.count >= other.count
+
+  cycles = found.count / form.pattern.points
+  kept = cycles - max(cycles / (found.seconds + 1), 1)
+  Exposures { seconds: (found.seconds * cycles).ceil_div(kept), count: kept * form.pattern.points }
+}
