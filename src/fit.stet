@@ -50,6 +50,7 @@ fn share_out(entered: Form) -> Shares {
   var shares = [Share { goal: 1, seconds: 0, is_rising: false }; 5]
   for at, filter in Filter.all { shares[at] = starting_share(entered, filter) }
   while furthest_behind(entered, shares) is some(filter) {
+    // Each share has its goal's price, and one that's finished has no room to rise.
     invariant every other in Filter.all { is_sound(entered, shares, other) }
 
     // If the form fits as entered, no goal passes its entered one until all have reached theirs.

@@ -68,8 +68,11 @@ proof fn short_plan_has_the_fewest(
     spec fewer = condensed(form, found, other)
     if fewer.seconds <= other.seconds {
       noise.as_much_time_in_fewer_is_enough(aperture, form.pattern, found, fewer, goal)
+
+      // This is the contradiction, since `fewer` is quicker.
       prove is_no_worse(form, found, fewer.seconds, fewer.count)
     } else {
+      // So is this, since `other` is then quicker still.
       prove is_no_worse(form, found, other.seconds, other.count)
     }
   }
