@@ -3,8 +3,9 @@
 A full-screen observing form for Kestrel, an invented imager on a 2.5 m telescope. Enter a faint
 target, its brightest neighbor, the sky that you expect and the signal-to-noise ratio (S/N) that you
 need in each filter. The form chooses the quickest exposures that reach it without overloading the
-detector, shows which noise dominates, and compares the sequence's length with the time awarded.
-A request has one acquisition however long it is, so it isn't split into nights.
+detector, and lengthens any that are very short. It shows which noise dominates, and compares the
+sequence's length with the time awarded. A request has one acquisition however long it is, so it
+isn't split into nights.
 
     stet build
     tmp/main                  # prints the operator's request when you press q
@@ -35,6 +36,20 @@ has a limit: stars are taken as Gaussians, and real ones have wider wings, so le
 | `q` | Print the request and quit. Ctrl-C quits without it |
 
 On the target's name, or while you're typing a number, letters are typed and aren't commands.
+
+## Short exposures
+A shutter takes a moment to open and close, so a very short frame is unevenly lit, and measurements
+from it come out wrong. Exposures of less than 10 s are therefore lengthened to 10 s, and keep their
+count. That costs little, since such a filter's time is nearly all overhead: with r's target at
+magnitude 19, 4 × 1 s becomes 4 × 10 s, which takes 36 s more.
+
+The S/N, signal, noise, peak pixel and times are those of the lengthened plan, and so is the cost of
+each goal while fitting. The clear distance still follows the goal, so the S/N beyond that needs
+more room.
+
+The detector's limit comes first. If 10 s would overload it, exposures are lengthened only to the
+longest that's safe, which the noise panel gives as "Safe up to". With r's neighbor at magnitude 13
+as well, the plan is 4 × 5 s. So a plan that's still under 10 s has frames that may be unevenly lit.
 
 ## Fitting the goals to the award
 Press `f`, and the form finds the quality that your award buys, keeping your goals in proportion.
@@ -70,13 +85,15 @@ The request gives both goals, says which were lowered, and says if no award coul
 
 ## What's proved
 For every form that can be entered, about each filter and its goal, which while fitting is its
-working goal:
+working goal. A plan here is the one that's carried out, after any lengthening:
 - No planned exposure takes a pixel past the limit, at any seeing, airmass and cloud in the ranges
   entered.
 - Each plan reaches its S/N at any seeing, airmass and cloud in those ranges.
 - The count is a whole number of pointing patterns.
-- No other length and count that the instrument allows would do all that sooner. Of two that tie,
-  the one with longer exposures is chosen.
+- Before it's lengthened, no other length and count that the instrument allows would do all that
+  sooner. Of two that tie, the one with longer exposures is chosen.
+- Exposures of less than 10 s are lengthened to 10 s, or to the longest that's safe if that's less,
+  and keep their count. Longer ones are left alone. No plan that needs no lengthening is quicker.
 - A filter is called unreachable exactly when none would do at all, and the obstacle that's named
   is real: 1 s overloads the detector, or else the flat field forbids the goal, or else the most
   that can safely be taken falls short.
@@ -141,9 +158,10 @@ A number is checked against its field's range when it's entered, and refused if 
 |-|-|
 | instrument, form | The instrument's tables, and what the astronomer enters |
 | light, saturation, noise | Rates of light, the longest safe exposure, and signal and noise |
-| noise_proofs | Why a plan for the poorest conditions is enough for all the others, and for any lower goal |
+| noise_proofs | Why a plan for the poorest conditions is enough for all the others, for any lower goal, and once it's lengthened |
 | clearance | How far away the neighbor has to be |
 | plan, request | One filter's exposures, and the whole sequence with its verdict |
+| plan_proofs | Why a lengthened plan is the quickest with exposures that long |
 | fit, fit_proofs | The working goals that the award buys, and what's promised of them |
 | wording, report, handbook | Shared phrases, the operator's request and the page of tables |
 | advice | What to try when a goal is unreachable |
