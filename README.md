@@ -84,19 +84,22 @@ The request gives both goals, says which were lowered, and says if no award coul
 | FITS | It's within the award, and no goal is lowered |
 
 ## What's proved
-For every form that can be entered, about each filter and its goal, which while fitting is its
-working goal. A plan here is the one that's carried out, after any lengthening:
+These hold for every form that can be entered, within the limits at the end of this section. While
+fitting, a filter's goal means its working goal.
+
+About each filter's plan, as it's carried out after any lengthening:
 - No planned exposure takes a pixel past the limit, at any seeing, airmass and cloud in the ranges
   entered.
-- Each plan reaches its S/N at any seeing, airmass and cloud in those ranges.
+- Each plan reaches its goal at any seeing, airmass and cloud in those ranges. The S/N that's shown,
+  which may be far higher, is only tested.
 - The count is a whole number of pointing patterns.
-- Before it's lengthened, no other length and count that the instrument allows would do all that
-  sooner. Of two that tie, the one with longer exposures is chosen.
+- Before it's lengthened, it's the quickest plan that does all three. Of two that tie, the one with
+  longer exposures is chosen.
 - Exposures of less than 10 s are lengthened to 10 s, or to the longest that's safe if that's less,
-  and keep their count. Longer ones are left alone. No plan that needs no lengthening is quicker.
-- A filter is called unreachable exactly when none would do at all, and the obstacle that's named
-  is real: 1 s overloads the detector, or else the flat field forbids the goal, or else the most
-  that can safely be taken falls short.
+  and keep their count. Longer ones are left alone. Any quicker plan would have shorter exposures.
+- A filter is called unreachable exactly when no plan can safely reach its goal in whole patterns.
+  The obstacle that's named is real: 1 s overloads the detector, or else the flat field forbids the
+  goal, or else the most that can safely be taken falls short.
 - The length behind "Safe up to" is the longest that both the detector and the shutter allow.
 
 And about the whole request:
@@ -117,25 +120,30 @@ And about fitting:
 - A fitted request overruns the award only if every goal is the one that it started at.
 - No goal that isn't held could be raised by 1, and still be reached within the award.
 - If the form fits as entered, no goal is lowered.
-- A filter is left out only at its starting goal.
+- A filter that's wanted is left out only if it can't reach even its starting goal.
 - The filters that are listed as lowered are just the planned ones whose working goals are below
   those entered.
 
-The proofs start from the instrument's tables, the rates of light, the widths of images and a
-Gaussian's share of a pixel or a circle, as the program has them. They stop at the plans, steps and
-verdict as values, before any of those is put into words.
+And about the screen, though drawing it is only tested:
+- The request is up to date with every edit that's been accepted.
+- While the cursor is in the upper fields, the noise panel is for a filter that's wanted, if any is.
+  Which of them is only tested.
 
-That model leaves the neighbor's light out of the noise, so a neighbor inside the clear distance
-can give a lower S/N than is promised. It also overstates the fullest pixel, so "sooner" and
-"unreachable" are judged with that margin. NOTES.md has its size.
-
-Two things are proved of the screen. The request that it keeps is always for the form as it now
-stands. And in the upper fields, the filter that's picked for the noise panel is wanted, and none is
-picked only if none is wanted. Which one, and drawing it, are only tested.
+The proofs start once your keys have become a form, and stop before the answers are put into words.
+They take the instrument's tables and the program's model of light as given. That model has limits:
+- It leaves the neighbor's light out of the noise, so a neighbor inside the clear distance can give
+  a lower S/N than is promised.
+- It leaves out the uneven lighting of exposures that have to stay under 10 s.
+- It takes seeing as the width at the detector, and doesn't widen it for airmass. So enter the
+  seeing that you expect at the target, and not at the zenith.
+- It overstates the fullest pixel by up to 25%, and also puts the neighbor on top of the target,
+  which doubles it for two equal stars. "Quickest", "longest" and "unreachable" are judged with that
+  margin, so a filter may be refused that could really be observed.
 
 ## What's only tested
-- The tables, and turning magnitudes and the sky into those rates and widths. The rates are compared
-  with floating point, to see that they err to the safe side, and by no more than 0.01 mag.
+- The tables, and turning magnitudes and the sky into rates of light and widths of images. The rates
+  are compared with floating point, to see that they err to the safe side, and by no more than
+  0.01 mag.
 - The clear distance, and that the noise panel and the request give it. For generated forms, the
   neighbor's light at that distance is summed over the circle, to see that it's faint enough.
 - The S/N, signal, noise shares, peak percentage and cycles that are shown, which star is blamed for
