@@ -51,3 +51,57 @@ These do as NOTES.md or the ticket says, but could hurt a user.
    S/N 15.9 and not 20. Entering 1.4 turns FITS into TOO LONG. Should the hint say so?
 6. **A small window can leave no way to print.** On the name, or while typing a number, shrink the
    terminal to 70 columns. Neither `q` nor Esc works until it's enlarged, and Ctrl-C loses the form.
+
+## 2027-01-08, a second look, at the terminal, the noise panel and the advice
+One more small bug, in correcting a number. The code is the same as in the review above, so its bug
+and its questions stand. Every case starts from the opening form, at 80 by 24.
+
+### What was tried
+All of it was typed into the built program.
+- The screen, for 300 random forms of five filters, a third of them fitted. A separate model agreed
+  with the noise panel's shares, signal, noise, safe length and clear distance for all 702 plans, and
+  with the advice for all 798 unreachable goals. Each printed request had the screen's plans and
+  verdict.
+- Keys as other terminals send them, editing keys in the middle of a number, keys that arrive
+  together, blank pastes, and words typed on a choice.
+- Ctrl-Z in the middle of a number, closing the terminal with and without SIGHUP ignored, NO_COLOR,
+  and other settings of TERM and LANG.
+- Piping into `tee`, `less` and itself. The second copy refuses a piped input. After `| less` the
+  request is whole, but the pager didn't answer to a single key.
+- Scrolling both pages, fitting while scrolled, and names with joiners or a line separator.
+- The slowest advice, for a faint target at a seeing of 5, which takes under 30 ms a key.
+
+### Bugs
+1. **On a terminal whose Backspace sends Ctrl-H, the digit that was erased is entered too.**
+   - Input: run `stty erase ^H`, as such a terminal has it, and start the form. On Awarded, type `2`,
+     Backspace (the byte 8), `1` and Enter.
+   - Right answer: 1.00 hours and TOO LONG, as when Backspace sends the byte 127. README.md says that
+     Backspace edits a number, and NOTES.md's rule 9 that a number is entered as typed, or refused.
+   - What it did: Backspace was ignored, and Awarded became 21.00, with "FITS: takes 2:29:33 of the
+     21:00:00 awarded". The wrong value is shown, but there's no warning.
+   - Likewise, `25`, Backspace and `0` on r's goal gives 250 and not 20.
+
+### For the owner to decide
+None of these is clearly against the spec or the notes, but each could hurt a user.
+1. **The flat field's error applies only to the target's light, and not to the sky's.** The page of
+   tables says just that it's "good to 1 part in 100 at each point", and README.md's limits of the
+   model don't mention this. For a faint target, the sky under it is far the brighter.
+   - With an award of 10, r's target at 24.5 and no neighbor in r, it FITS with 12 × 653 s, S/N 20.0
+     and 1% of the variance from the flat field. If each pixel's sky were also off by an independent
+     1% at each point, the S/N would be about 14.
+   - With a bright moon, r gets 192 × 41 s for S/N 20. On that reading, no time would get it past 8.
+   - Should the model count it, or should the limits say that the sky is subtracted perfectly?
+2. **Delete in the middle of an edit removes the neighbor at once, and Esc doesn't bring it back.** On
+   r's neighbor, press Enter to edit it, then Delete, then Esc. The neighbor is none, and r FITS with
+   4 × 317 s, where that star allows 41 s. Should Delete only clear what's being typed?
+3. **An Esc that arrives together with the next key is lost, and so is that key.** That takes a gap of
+   under 50 ms, as a slow link can give. On Awarded, type `2`, then Esc and `1.5` in one burst, then
+   Enter. It enters 2.50 and FITS, where 1.50 is TOO LONG. Terminals send Alt that way, but the form
+   has no Alt keys.
+4. **Slow readout is never advised, even when it alone would reach the goal.** With r's neighbor at 13
+   and fast readout, r is "too faint", and the advice is "Try a lower goal, or a better sky." Slow
+   readout reaches the same goal in the same sky, with 400 × 5 s. The panel does name readout as the
+   main noise, but the printed request doesn't.
+5. **Typing a choice's name runs commands.** On Readout, type `fast`, and Esc to leave the page of
+   tables that its `t` opened. Readout is still slow, and its `f` has turned fitting on, so the goals
+   are now 22, 22 and 16.
