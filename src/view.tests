@@ -876,3 +876,47 @@ test "a fit rises through the goals whose plans are lengthened" {
     "FITS: takes 0:19:09",
   ])
 }
+
+const uneven_in_r = "Frames in r may be unevenly lit: the detector's limit keeps them under 10 s."
+
+// The filters that the printed request warns of.
+fn Screen.warned(self) -> List<Text> {
+  warnings = @printed().lines().filter(line => line.contains("uneven")).map(line => "{line}")
+  warnings.filter_map(line => "{try line.words().get(2)}")
+}
+
+test "frames that have to stay under 10 s get a warning, and the noise panel loses nothing" {
+  screen = after("19\t11.3\r")
+  expect screen.shows_all([" 4 × 1 s", "FITS: takes 1:40:09"])
+  expect screen.warned() == ["r"] and screen.printed().lines().has(uneven_in_r)
+  expect screen.then("r").shows(uneven_in_r)
+  expect screen.frame.text().lines()[14..20].join("\n") == """
+    ╭ Noise in r, by share of the variance. Neighbor must be ≥ 3.5 arcsec away ────╮
+    │ target       ██████··············  28%  Signal      3266 e-                  │
+    │ sky          ███·················  17%  Noise       108 e-                   │
+    │ dark current ····················   0%  Peak pixel  88% of the limit         │
+    │ readout      ██████████··········  52%  Safe up to  1 s: may be unevenly lit │
+    │ flat field   ····················   2%  Pattern     1 cycle                  │
+    """
+  expect screen.then(up).shows("Noise in g") and not screen.then(up).shows("uneven")
+}
+
+test "9 s gets the warnings, and 10 s and an unreachable filter don't" {
+  (neighbor, outcome, is_warned) =
+    each(("13.65", " 4 × 9 s", true), ("13.7", " 4 × 10 s", false), ("5", "UNREACHABLE", false))
+
+  screen = after("19\t{neighbor}\r")
+  expect screen.shows(outcome) and screen.shows("uneven") == is_warned
+  expect screen.printed().contains("uneven") == is_warned
+  expect screen.then("r").shows("uneven") == is_warned
+}
+
+test "a fitted plan gets the warnings too, and each short filter gets its own" {
+  fitted = after("19\t13\rf")
+  expect fitted.shows_all(["→ 82 │   4 × 5 s", "may be unevenly lit", "FITS: takes 2:58:53"])
+  expect fitted.warned() == ["r"]
+
+  both = after("19\t13\r").set(:target(:i), "19").set(:neighbor(:i), "13")
+  expect both.shows_all([" 4 × 5 s", " 4 × 6 s", "FITS: takes 1:08:09"])
+  expect both.warned() == ["r", "i"]
+}
