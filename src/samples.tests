@@ -67,5 +67,6 @@ test "typical forms meet every verdict and obstacle, and take several cycles of 
   for pattern in Pattern.all {
     runs = requests.filter(planned => planned.form.pattern == pattern).flat_map(each => each.runs)
     expect runs.any(run => run.exposures.count > pattern.points)
+    expect runs.any(run => run.exposures.seconds < 10)
   }
 }

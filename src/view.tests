@@ -920,3 +920,34 @@ test "a fitted plan gets the warnings too, and each short filter gets its own" {
   expect both.shows_all([" 4 × 5 s", " 4 × 6 s", "FITS: takes 1:08:09"])
   expect both.warned() == ["r", "i"]
 }
+
+// This goes by the lengths that the operator and the astronomer are given, and not by the plans.
+test "the request, its page and the noise panel warn of just the filters with frames under 10 s" (
+  sample: Sample,
+  is_fitting: Bool,
+) {
+  start = after("", asked: Form { ..sample.form(), is_fitting })
+  var short = List<Text>(), in_beam = ""
+  for line in start.printed().lines() {
+    match line.words().list() {
+      [_, _, _, "Change", "to", "filter", name] => in_beam = name
+      [_, _, _, "Expose", _, "×", length, ..] => if length.to_int() is some(seconds)
+          and seconds < 10 {
+        short.push(in_beam)
+      }
+      else => {}
+    }
+  }
+
+  expect start.warned() == short
+  for at, line in start.printed().lines() {
+    if line.contains("uneven") { expect start.then("r" + down.repeat(at)).shows(line) }
+  }
+
+  for filter in Filter.all {
+    screen = start.go_to(:goal(filter))
+    expect screen.shows("uneven") == short.has(filter.name)
+    expect screen.shows("may be unevenly lit") == short.has(filter.name)
+    expect not screen.shows("…")
+  }
+}

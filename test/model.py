@@ -187,6 +187,7 @@ def judge(entered, printed, seen):
     runs = {name: (int(count), int(seconds))
             for name, count, seconds in re.findall(r"to filter (\w)\n.*Expose (\d+) × (\d+) s", printed)}
     judge_distances(form, printed, runs)
+    assert re.findall(r"in (\w) may be unevenly lit", printed) == [name for name in runs if runs[name][1] < EVEN]
     total = 300 if runs else 0
     for name, (_, _, goal) in form["bands"].items():
         assert (name in runs) != (f"S/N {goal} can't be reached in {name}" in printed)
