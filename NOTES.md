@@ -1,10 +1,7 @@
 # Notes
 
 ## Open questions
-- What should happen when 10 s would overload the detector, as it would in r on the opening form
-  with a neighbor of magnitude 13? Rule 1 outranks lengthening, so for now those exposures are
-  lengthened only to the longest that's safe, and are still unevenly lit. The filter isn't refused,
-  because of rule 5, and there's no warning beyond the noise panel's "Safe up to".
+None.
 
 ## Rules that must always hold
 1. No exposure overloads the detector, even in the sharpest, clearest conditions that I entered.
@@ -26,6 +23,8 @@
     FITS.
 13. A lengthened plan still reaches its goal, and the total, the verdict and the fit count its whole
     time.
+14. Wherever the noise panel or the request gives a plan with exposures under 10 s, it warns that
+    they may be unevenly lit.
 
 ## Other rules
 - Seeing and airmass are ranges, whose ends may be entered in either order. Seeing is the width of

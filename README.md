@@ -49,7 +49,10 @@ more room.
 
 The detector's limit comes first. If 10 s would overload it, exposures are lengthened only to the
 longest that's safe, which the noise panel gives as "Safe up to". With r's neighbor at magnitude 13
-as well, the plan is 4 × 5 s. So a plan that's still under 10 s has frames that may be unevenly lit.
+as well, the plan is 4 × 5 s. The filter stays planned, and its noise panel warns that it "may be
+unevenly lit". The request has a sentence for each such filter, below the verdict:
+
+    Frames in r may be unevenly lit: the detector's limit keeps them under 10 s.
 
 ## Fitting the goals to the award
 Press `f`, and the form finds the quality that your award buys, keeping your goals in proportion.
@@ -146,6 +149,8 @@ They take the instrument's tables and the program's model of light as given. Tha
   0.01 mag.
 - The clear distance, and that the noise panel and the request give it. For generated forms, the
   neighbor's light at that distance is summed over the circle, to see that it's faint enough.
+- That the request, its page and the noise panel warn of just the filters whose exposures are under
+  10 s. For generated forms, the warnings are compared with the printed steps.
 - The S/N, signal, noise shares, peak percentage and cycles that are shown, which star is blamed for
   an overload, the advice for an unreachable goal, and how the total is divided among the expenses.
 - That a fit keeps the goals in proportion, and how it breaks ties. For generated forms, it's

@@ -41,7 +41,9 @@ fn condition(asked: Form, filter: Filter) -> Text {
 
 fn breakdown(asked: Form, filter: Filter, taken: Exposures) {
   budget = wording.budget(asked, filter, taken)
-  ui.row(gap: 3, () => {
+
+  // At 80 columns, the warning needs one column of the gap.
+  ui.row(gap: if plan.may_be_uneven(taken) { 2 } else { 3 }, () => {
     ui.column(() => {
       for source in Source.all { bar(budget, source) }
     })
@@ -50,10 +52,20 @@ fn breakdown(asked: Form, filter: Filter, taken: Exposures) {
       ui.label("Signal      {budget.signal().to_fixed(0)} e-")
       ui.label("Noise       {budget.noise().to_fixed(0)} e-")
       ui.label("Peak pixel  {wording.peak(asked, filter, taken)} of the limit")
-      ui.label("Safe up to  {plan.longest_allowed(asked, filter)} s")
+      safe_length(asked, filter, taken)
       ui.label("Pattern     {wording.cycles(asked, taken)}")
     })
   })
+}
+
+// The warning goes beside the limit that causes it.
+fn safe_length(asked: Form, filter: Filter, taken: Exposures) {
+  limit = "Safe up to  {plan.longest_allowed(asked, filter)} s"
+  if plan.may_be_uneven(taken) {
+    ui.label("{limit}: may be unevenly lit", style: Style { color: :yellow, bold: true })
+  } else {
+    ui.label(limit)
+  }
 }
 
 fn bar(budget: Budget, source: Source) {

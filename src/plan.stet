@@ -143,6 +143,11 @@ fn lengthened(exposures: Exposures, longest: Seconds) -> Exposures {
   Exposures { ..exposures, seconds: max(exposures.seconds, shortest) }
 }
 
+// A plan is left this short only when the detector's limit allows no more.
+pub fn may_be_uneven(exposures: Exposures) -> Bool {
+  exposures.seconds < instrument.shortest_even_exposure
+}
+
 // Tries every length, since whole patterns make the time jump about as the length grows. Of two
 // that take the same time, the one with longer exposures wins, as it loses less to overheads.
 fn quickest(form: Form, aperture: Aperture, goal: Goal, longest: Seconds) -> Exposures? {

@@ -29,7 +29,16 @@ fn heading(planned: Request) -> Text {
   }
 
   for filter in planned.lowered() { lines.add(lowering(planned, filter)) }
+  for run in planned.runs {
+    if plan.may_be_uneven(run.exposures) { lines.add(uneven_warning(run.filter)) }
+  }
+
   lines
+}
+
+fn uneven_warning(filter: Filter) -> Text {
+  cause = "the detector's limit keeps them under {instrument.shortest_even_exposure} s"
+  "Frames in {filter.name} may be unevenly lit: {cause}.\n"
 }
 
 fn lowering(planned: Request, filter: Filter) -> Text {

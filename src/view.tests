@@ -913,7 +913,7 @@ test "9 s gets the warnings, and 10 s and an unreachable filter don't" {
 
 test "a fitted plan gets the warnings too, and each short filter gets its own" {
   fitted = after("19\t13\rf")
-  expect fitted.shows_all(["→ 82 │   4 × 5 s", "may be unevenly lit", "FITS: takes 2:58:53"])
+  expect fitted.shows_all(["→ 82 │    4 × 5 s", "may be unevenly lit", "FITS: takes 2:58:53"])
   expect fitted.warned() == ["r"]
 
   both = after("19\t13\r").set(:target(:i), "19").set(:neighbor(:i), "13")
