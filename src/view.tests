@@ -100,6 +100,26 @@ test "a negative number is refused, and the step that its sign took is undone" {
   expect after(keys + typed + escape).selection() == value
 }
 
+test "a number that begins with something else is refused, and never loses that character" {
+  (field, typed, value) = each(
+    (Field.seeing_from, ",5", "0.70"),
+    (:awarded, "l.5", "3.00"),
+    (:awarded, "\u{ff11}.5", "3.00"),
+    (:neighbor(:r), "\u{2212}1.4", "15.20"),
+    (:neighbor(:r), "-,5", "15.20"),
+  )
+
+  screen = after("").set(field, typed)
+  expect screen.shows("Refused") and screen.selection() == "{typed}_"
+  expect screen.state.form == Form {} and screen.then(escape).selection() == value
+}
+
+test "a point may begin a number, and Space begins none" {
+  screen = after("").set(:awarded, ".5")
+  expect screen.selection() == "0.50" and screen.shows("TOO LONG")
+  expect after(" q").has_quit and after(" q").printed() == after("").printed()
+}
+
 test "a minus still steps, and only the last is taken for a sign" {
   expect after("{right}--").selection() == "15.00"
   expect after("{right}-{right}{left}14\r").selection() == "14.00"
