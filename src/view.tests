@@ -487,7 +487,39 @@ test "a number that's typed is entered as typed, or leaves everything as it was"
   if field.kind() is not :number or (whole is none and fraction is none) { return }
   typed =
     sign.text + (whole.map(part => "{part}") else "") + (fraction.map(part => ".{part}") else "")
-  start = after("", asked: sample.form()).go_to(field)
+  expect_entered_as_typed(after("", asked: sample.form()).go_to(field), typed)
+}
+
+// The keys that do something else on a number field.
+const steps_and_commands = " +-=fhqrt"
+
+test "so is one that begins with any other printable character" (
+  field: Field,
+  sign: Sign,
+  first: Char,
+  rest: Numeral,
+) {
+  if field.kind() is not :number or first.is_unsafe_to_print() { return }
+  if steps_and_commands.contains("{first}") { return }
+  expect_entered_as_typed(after("").go_to(field), "{sign.text}{first}{rest}")
+}
+
+test "every character on the keyboard begins a number, unless it's a step or a command" {
+  for sign in Sign.all {
+    start = after(right + sign.text)
+    for byte in u8(' ')..=u8('~') {
+      key = "{Char(byte)}"
+      state = start.then(key).state
+      if steps_and_commands.contains(key) {
+        expect state.draft is none
+      } else {
+        expect state.draft == sign.text + key and state.form == Form {}
+      }
+    }
+  }
+}
+
+fn expect_entered_as_typed(start: Screen, typed: Str) {
   expect start.then(typed + escape).state == start.state
 
   // A paste arrives whole, so no part of it can be mistaken for a command.
@@ -496,7 +528,7 @@ test "a number that's typed is entered as typed, or leaves everything as it was"
   if entered.shows("Refused") {
     expect entered.state.form == start.state.form and entered.then(escape).state == start.state
   } else {
-    expect field.value(entered.state.form).to_float() == typed.to_float()
+    expect start.state.field.value(entered.state.form).to_float() == unicode.trim(typed).to_float()
   }
 }
 
