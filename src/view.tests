@@ -282,11 +282,12 @@ test "the noise panel's figures are those of the cursor's filter" (sample: Sampl
     :exposures(taken) => {
       budget = wording.budget(asked, filter, taken)
       safe = saturation.safe_seconds(filter, band, asked.sky)
+      warning = if taken.seconds < 10 { ": may be unevenly lit" } else { "" }
       figures: List<Text> = [
         "Signal {budget.signal().to_fixed(0)} e-",
         "Noise {budget.noise().to_fixed(0)} e-",
         "Peak pixel {wording.peak(asked, filter, taken)} of the limit",
-        "Safe up to {min(safe, 900)} s",
+        "Safe up to {min(safe, 900)} s{warning}",
         "Pattern {(taken.count / asked.pattern.offsets().size).with_noun("cycle", "cycles")}",
       ]
       for row, source in Source.all {
