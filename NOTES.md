@@ -57,7 +57,9 @@ None.
   costs an offset back to its first point. A request with no exposures has no acquisition.
 - A number that's out of range, or needs more places than its field has, is refused and never
   rounded. Extra zeros are accepted, as in a magnitude of 23.500 or a goal of 25.0.
-- `-` and `+` step a field. If the very next key on a number field is a digit or a point, or a paste
+- On a number field, every printable character begins the number, except Space, `+`, `-`, `=` and
+  the commands `f`, `h`, `q`, `r` and `t`. So `,5` is refused, as `0,5` is.
+- `-` and `+` step a field. If the very next key is a character that begins a number, or a paste
   that begins with one, that one step is undone, and the number begins with the sign. It's then
   judged like any other, so -0 is 0. A step that's undone doesn't count as changing a filter.
 - A blank neighbor, whether it's typed or pasted, means that there's none.

@@ -28,14 +28,16 @@ has a limit: stars are taken as Gaussians, and real ones have wider wings, so le
 |-|-|
 | Arrows, Tab, Shift-Tab | Move between fields |
 | Digits, then Enter | Replace a number. Esc cancels, and Enter or Backspace edits the one that's there |
-| `+`, `-`, Space | Step a number or a choice. Space is only for choices. Just before a digit or a point, `+` or `-` is the number's sign instead |
+| `+`, `-`, Space | Step a number or a choice. Space is only for choices. Just before a number, `+` or `-` is its sign instead |
 | Delete | Say that there's no neighbor, or clear the name |
 | `f` | Turn fitting on or off, from the form or the request's page |
 | `h` | Hold the goal in the cursor's row, or let it go |
 | `r`, `t`, Esc | Show the operator's request, the instrument's tables, or the form again |
 | `q` | Print the request and quit. Ctrl-C quits without it |
 
-On the target's name, or while you're typing a number, letters are typed and aren't commands.
+On the target's name, or while you're typing a number, letters are typed and aren't commands. On a
+number field, any printable character but Space, `+`, `-`, `=` and those commands begins the number,
+so a slip such as `,5` is refused.
 
 ## Short exposures
 A shutter takes a moment to open and close, so a very short frame is unevenly lit, and measurements

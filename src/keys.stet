@@ -23,8 +23,8 @@ pub fn edit_form(edit state: App, event: Event) -> Bool {
   true
 }
 
-// Only a digit or a point makes a sign of the + or - before it. This has to see every key first,
-// whatever page is shown.
+// Only a character that begins a number makes a sign of the + or - before it. This has to see every
+// key first, whatever page is shown.
 pub fn settle_step(edit state: App, event: Event) {
   first = match event {
     :key(:char(char), :plain) => char
@@ -35,7 +35,12 @@ pub fn settle_step(edit state: App, event: Event) {
   if not (first is some(char) and begins_number(char)) { state.keep_step() }
 }
 
-fn begins_number(char: Char) -> Bool { char is '0'..='9' | '.' }
+// Even a character that's in no number begins one, or else ",5" would be entered as 5.
+fn begins_number(char: Char) -> Bool {
+  is_step = char is ' ' | '+' | '-' | '='
+  is_command = char is 'f' | 'h' | 'q' | 'r' | 't'
+  not (is_step or is_command or char.is_unsafe_to_print())
+}
 
 // Whether letters are text just now, and not commands. A target may well be called "quasar".
 pub fn takes_letters(state: App) -> Bool { state.draft is not none or state.field.kind() is :words }

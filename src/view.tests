@@ -127,8 +127,9 @@ test "a minus still steps, and only the last is taken for a sign" {
   expect after("{right}--1{escape}").selection() == "15.10"
 }
 
-test "a minus is a step for good once any other key follows it" {
-  between = each("x", " ", "f", "h", "=-x", "\x1b[H", "\x01", escape, "r{escape}", "t{escape}")
+test "a minus is a step for good once a key that begins no number follows it" {
+  between =
+    each("\u{200e}", " ", "f", "h", "=- ", "\x1b[H", "\x01", escape, "r{escape}", "t{escape}")
   screen = after("{right}-").then(between).then("14")
   expect screen.selection() == "14_" and screen.then(escape).selection() == "15.10"
 }
