@@ -80,6 +80,17 @@ test "Delete removes a neighbor, but not a target" {
   expect after(delete).shows("Refused") and after(delete).state.form == Form {}
 }
 
+test "Delete in the middle of an edit only empties what's being typed" {
+  emptied = after("{right}\r{delete}")
+  expect emptied.selection() == "_" and emptied.shows("36 × 38 s")
+  expect emptied.then(escape).selection() == "15.20" and emptied.then(escape).shows("36 × 38 s")
+  expect emptied.then("14\r").selection() == "14.00"
+  expect emptied.then("\r").selection() == "none"
+  expect after("{to_name}M31\rx{delete}{escape}").selection() == "M31"
+  expect after("{to_name}M31\r{delete}").selection() == "none"
+  expect not after("99\r{delete}").shows("Refused")
+}
+
 test "single keys step numbers and choices" {
   expect after("++-").selection() == "23.60" and after("=").selection() == "23.60"
   expect not after("{left} ").state.form.band(:r).is_wanted
