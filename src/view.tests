@@ -545,6 +545,63 @@ fn expect_entered_as_typed(start: Screen, typed: Str) {
   }
 }
 
+// What might be pressed in the middle of typing.
+table Stroke | keys: Str {
+  one        | "1"
+  five       | "5"
+  point      | "."
+  letter     | "f"
+  pasted     | "\x1b[200~2\x1b[201~"
+  erase      | backspace
+  empty      | delete
+}
+
+fn Stroke.applied_to(self, text: Str) -> Text {
+  match self {
+    :one | :five | :point | :letter => text + @keys
+    :pasted => text + "2"
+    :erase => text.first_bytes(max(text.size - 1, 0))
+    :empty => ""
+  }
+}
+
+type Strokes = List<Stroke> where it.size <= 8
+
+test "what's typed and corrected changes nothing until it's accepted, and is then what's entered" (
+  field: Field,
+  keeps_value: Bool,
+  strokes: Strokes,
+) {
+  if field.kind() is :choice { return }
+  start = after("", asked: Form { name: "M31" }).go_to(field)
+  var screen = start.then(if keeps_value { "\r" } else { "2" })
+  var meant = if keeps_value { field.value(start.state.form) } else { "2" }
+  for stroke in strokes {
+    screen = screen.then(stroke.keys)
+    meant = stroke.applied_to(meant)
+    expect screen.state.draft == meant and screen.state.request == start.state.request
+  }
+
+  expect screen.then(escape).state == start.state
+
+  var expected = start.state.form
+  field.enter(edit expected, meant) catch _ { expect screen.then("\r").shows("Refused") }
+  expect screen.then("\r").state.form == expected
+}
+
+test "no key but Enter, Tab or an arrow changes the form while something is being typed" {
+  field = each(Field.name, :awarded, :neighbor(:r))
+  start = after("", asked: Form { name: "M31" }).go_to(field)
+  typing = start.then("2")
+  characters = List.filled_by(128, byte => "{Char(u8(byte))}")
+  editing_and_function_keys = List.filled_by(24, code => "\x1b[{code + 1}~")
+  for key in characters + editing_and_function_keys {
+    if key == "\r" or key == "\t" { continue }
+    screen = typing.then(key)
+    expect screen.state.form == start.state.form and screen.then(escape).state == start.state
+  }
+}
+
 test "a short screen drops the noise panel, and a tiny one asks for room" {
   short = after("", (80, 17))
   expect short.shows("36 × 38 s") and short.shows("FITS") and not short.shows("Noise in")
