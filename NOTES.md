@@ -25,6 +25,7 @@ None.
     time.
 14. Wherever the noise panel or the request gives a plan with exposures under 10 s, it warns that
     they may be unevenly lit.
+15. If I cancel what I'm typing, the form is as it was before I began.
 
 ## Other rules
 - Seeing and airmass are ranges, whose ends may be entered in either order. Seeing is the width of

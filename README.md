@@ -29,7 +29,7 @@ has a limit: stars are taken as Gaussians, and real ones have wider wings, so le
 | Arrows, Tab, Shift-Tab | Move between fields |
 | Digits, then Enter | Replace a number. Esc cancels, and Enter or Backspace edits the one that's there |
 | `+`, `-`, Space | Step a number or a choice. Space is only for choices. Just before a number, `+` or `-` is its sign instead |
-| Delete | Say that there's no neighbor, or clear the name |
+| Delete | Say that there's no neighbor, or clear the name. While you're typing, it only empties what's typed |
 | `f` | Turn fitting on or off, from the form or the request's page |
 | `h` | Hold the goal in the cursor's row, or let it go |
 | `r`, `t`, Esc | Show the operator's request, the instrument's tables, or the form again |

@@ -111,10 +111,14 @@ pub fn App.cancel(edit self) {
   @is_refused = false
 }
 
-// Only the name and a neighbor may be blank.
+// Empties what's being typed, or else the field. Only the name and a neighbor may be blank.
 pub fn App.clear(edit self) {
-  @cancel()
-  @change((field, edit asked) => field.enter(edit asked, ""))
+  if @draft is not none {
+    @draft = ""
+    @is_refused = false
+  } else {
+    @change((field, edit asked) => field.enter(edit asked, ""))
+  }
 }
 
 pub fn App.nudge(edit self, direction: Direction) {
