@@ -16,6 +16,7 @@ const back_tab = "\x1b[Z"
 const delete = "\x1b[3~"
 const escape = "\x1b"
 const backspace = "\x7f"
+const ctrl_h = "\x08"
 
 // The cursor starts on the target's magnitude in r.
 const to_name: Text = up.repeat(6) + left
@@ -58,6 +59,14 @@ test "typing replaces a value once it's accepted" {
 test "Enter and Backspace edit the value that's there" {
   expect after("\r").selection() == "23.50_"
   expect after("{backspace}7\r").selection() == "23.57"
+}
+
+test "Backspace works on a terminal that sends it as Ctrl-H" {
+  awarded = after("").set(:awarded, "2{ctrl_h}1")
+  expect awarded.selection() == "1.00"
+  expect awarded.shows("TOO LONG: takes 2:29:33 of the 1:00:00 awarded, which is 1:29:33 over.")
+  expect after("").set(:goal(:r), "25{ctrl_h}0").state.form == Form {}
+  expect after("").set(:name, "abc{ctrl_h}d").selection() == "abd"
 }
 
 test "a value that's refused stays to be corrected, and the range is shown" {
