@@ -562,6 +562,7 @@ table Stroke | keys: Str {
   letter     | "f"
   pasted     | "\x1b[200~2\x1b[201~"
   erase      | backspace
+  erase_too  | ctrl_h
   empty      | delete
 }
 
@@ -569,7 +570,7 @@ fn Stroke.applied_to(self, text: Str) -> Text {
   match self {
     :one | :five | :point | :letter => text + @keys
     :pasted => text + "2"
-    :erase => text.first_bytes(max(text.size - 1, 0))
+    :erase | :erase_too => text.first_bytes(max(text.size - 1, 0))
     :empty => ""
   }
 }
@@ -744,6 +745,11 @@ fn keys_for(choices: [u8]) -> Text {
 
 test "any run of keys leaves a request that can be shown" (choices: List<u8>) {
   expect report.text(Request(after(keys_for(choices)).state.form)).starts_with("EXPOSURE REQUEST")
+}
+
+test "after any run of keys, Ctrl-H does just what Backspace does" (choices: List<u8>) {
+  screen = after(keys_for(choices))
+  expect screen.then(ctrl_h).state == screen.then(backspace).state
 }
 
 test "keys change the form just when its fields are on the screen" (choices: [u8; 8]) {
