@@ -27,7 +27,7 @@ has a limit: stars are taken as Gaussians, and real ones have wider wings, so le
 | Key | What it does |
 |-|-|
 | Arrows, Tab, Shift-Tab | Move between fields |
-| Digits, then Enter | Replace a number. Esc cancels, and Enter or Backspace edits the one that's there |
+| Digits, then Enter | Replace a number. Esc cancels, and Enter or Backspace edits the one that's there. Ctrl-H is Backspace too |
 | `+`, `-`, Space | Step a number or a choice. Space is only for choices. Just before a number, `+` or `-` is its sign instead |
 | Delete | Say that there's no neighbor, or clear the name. While you're typing, it only empties what's typed |
 | `f` | Turn fitting on or off, from the form or the request's page |

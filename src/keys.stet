@@ -13,7 +13,8 @@ pub fn edit_form(edit state: App, event: Event) -> Bool {
     :key(:tab, :shift) => state.move(:previous)
     :key(:enter, :plain) => state.enter()
     :key(:escape, :plain) => state.cancel()
-    :key(:backspace, :plain) => state.erase_last()
+    // Some terminals send Backspace as Ctrl-H.
+    :key(:backspace, :plain) | :key(:char('h'), :ctrl) => state.erase_last()
     :key(:delete, :plain) => state.clear()
     :key(:char(char), :plain) => return press_char(edit state, char)
     :paste(text) => state.type_text(text)
