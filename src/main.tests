@@ -51,3 +51,25 @@ test "it says so if there's no terminal" {
   Terminal.attached = false
   expect main() == 1 and Log.lines.any(line => line.contains("can't use the terminal"))
 }
+
+// The cursor starts on the target's magnitude in r.
+const to_awarded: Text = "\x1b[A".repeat(5) + "\x1b[D"
+
+// Sends each burst of keys in one piece, with a pause before the next, and returns the request.
+fn printed_after(bursts: [Str]) -> Text {
+  run_as_written()
+  for at, burst in bursts { Stdin.after(2s * (at + 1), burst) }
+  Stdin.after(2s * (bursts.size + 1), "q")
+  Stdout.out.clear()
+  expect main() == 0
+  Stdout.out.utf8_lossy().cut_text("EXPOSURE REQUEST").1 else panic("no request was printed")
+}
+
+test "an Esc that arrives with the next key cancels a number, and that key begins another" {
+  expect printed_after([to_awarded, "2", "\x1b1.5", "\r"])
+    .contains("TOO LONG: takes 2:29:33 of the 1:30:00 awarded, which is 0:59:33 over.")
+}
+
+test "an Esc that arrives with the next key leaves a page, and that key goes to the form" {
+  expect printed_after(["t", "\x1b22", "\r"]).contains("r        22.00")
+}
