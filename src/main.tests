@@ -58,6 +58,7 @@ const to_awarded: Text = "\x1b[A".repeat(5) + "\x1b[D"
 // Sends each burst of keys in one piece, with a pause before the next, and returns the request.
 fn printed_after(bursts: [Str]) -> Text {
   run_as_written()
+  Stdin.scheduled.clear()  // An earlier run may have quit before its last keys.
   for at, burst in bursts { Stdin.after(2s * (at + 1), burst) }
   Stdin.after(2s * (bursts.size + 1), "q")
   Stdout.out.clear()
@@ -72,4 +73,49 @@ test "an Esc that arrives with the next key cancels a number, and that key begin
 
 test "an Esc that arrives with the next key leaves a page, and that key goes to the form" {
   expect printed_after(["t", "\x1b22", "\r"]).contains("r        22.00")
+}
+
+// Where an Esc might be pressed, and the keys that lead there from Awarded.
+table Place  | keys: Str {
+  at_rest    | ""
+  in_number  | "2"
+  in_name    | "\x1b[Ax"
+  on_choice  | "\x1b[B"
+  on_request | "r"
+  on_tables  | "t"
+}
+
+type Printable = u8 where ' ' <= it <= '~'
+
+table OtherKey | keys: Str {
+  enter        | "\r"
+  tab          | "\t"
+  back_tab     | "\x1b[Z"
+  escape       | "\x1b"
+  backspace    | "\x7f"
+  delete       | "\x1b[3~"
+  up           | "\x1b[A"
+  down         | "\x1bOB"
+  accented     | "é"
+}
+
+type NextKey = printable(Printable) | other(OtherKey)
+
+// Types a digit afterward, so that the request shows which page and field the keys led to.
+fn expect_as_if_apart(place: Place, keys: Str) {
+  start = to_awarded + place.keys
+  finish = ["5\r", "\x1b", "\x1b[B"]
+  expect printed_after([start, "\x1b{keys}"] + finish)
+    == printed_after([start, "\x1b", keys] + finish)
+}
+
+test "anywhere, an Esc that arrives with the next key does what the two do apart" (
+  place: Place,
+  next: NextKey,
+) {
+  match next {
+    :printable('[' | 'O') => {}  // These begin a key such as an arrow.
+    :printable(byte) => expect_as_if_apart(place, "{Char(byte)}")
+    :other(key) => expect_as_if_apart(place, key.keys)
+  }
 }
