@@ -39,6 +39,10 @@ On the target's name, or while you're typing a number, letters are typed and are
 number field, any printable character but Space, `+`, `-`, `=` and those commands begins the number,
 so a slip such as `,5` is refused.
 
+An Esc that arrives together with the next key, as it may on a slow link, counts as Esc and then
+that key, and so does Alt with a key. That has a limit: Esc followed at once by `[` or `O` begins a
+key such as an arrow, so the Esc and what's typed just after it may be lost.
+
 ## Short exposures
 A shutter takes a moment to open and close, so a very short frame is unevenly lit, and measurements
 from it come out wrong. Exposures of less than 10 s are therefore lengthened to 10 s, and keep their

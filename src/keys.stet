@@ -2,6 +2,9 @@
 import extra/tui { Event }
 import ./app { App }
 
+// The form has no Alt keys, and a slow link can deliver Esc and the next key just as Alt is sent.
+pub const uses_alt = false
+
 // Returns false for a key that the form has no use for, which may then be a command.
 pub fn edit_form(edit state: App, event: Event) -> Bool {
   match event {

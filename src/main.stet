@@ -8,6 +8,7 @@ import screen_io { ScreenIo }
 import terminal
 import extra/term_ui as ui
 import ./app { App }
+import ./keys
 import ./report
 import ./view
 
@@ -22,7 +23,7 @@ fn run_on_screen(edit state: App) -> ui.Ending {
   (ending, received) = terminal.full_screen(time_to_stop, screen => with ScreenIo = screen.io() {
     ui.run(
       edit state,
-      ui.Options { uses_mouse: false },
+      ui.Options { uses_mouse: false, uses_alt: keys.uses_alt },
       (edit draft, edit provider) => with ui.View = edit provider { view.show(edit draft) },
     )
   })

@@ -31,7 +31,7 @@ fn Screen.then(self, typed: Str) -> Screen { press(@state, typed, (80, 24)) }
 
 fn press(take before: App, typed: Str, size: (Int, Int)) -> Screen {
   var state = before, session = ui.Session.new(size)
-  session.send_keys(typed, uses_alt: false)
+  session.send_keys(typed, uses_alt: keys.uses_alt)
   frame = session.render((edit provider) => with ui.View = edit provider { show(edit state) })
   Screen { state, frame, has_quit: session.has_quit() }
 }
@@ -626,7 +626,7 @@ test "what's being typed waits while the screen is too small" {
   var state = App.new(), session = ui.Session.new((80, 24))
   for (columns, typed) in [(80, "21"), (79, "9q\r"), (80, ".5\r")] {
     session.resize((columns, 24))
-    session.send_keys(typed)
+    session.send_keys(typed, uses_alt: keys.uses_alt)
     _ = session.render((edit provider) => with ui.View = edit provider { show(edit state) })
   }
 
