@@ -119,3 +119,13 @@ test "anywhere, an Esc that arrives with the next key does what the two do apart
     :other(key) => expect_as_if_apart(place, key.keys)
   }
 }
+
+test "so does one that arrives with keys that could begin a terminal's reply" {
+  keys = each("P1", "]1.5", "_G", "P12\x7f\x7f\x7f4", "]1é f", "]1\x1b", "]1r", "]1q ")
+  expect_as_if_apart(each(Place.all), keys)
+}
+
+test "a terminal's reply isn't typing" {
+  reply = each("\x1b]11;rgb:ffff/ffff/ffff\x07", "\x1bP>|xterm\x1b\\")
+  expect printed_after([to_awarded, "2", reply, ".5\r"]).contains("of the 2:30:00 awarded")
+}
