@@ -63,6 +63,9 @@ None.
 - `-` and `+` step a field. If the very next key is a character that begins a number, or a paste
   that begins with one, that one step is undone, and the number begins with the sign. It's then
   judged like any other, so -0 is 0. A step that's undone doesn't count as changing a filter.
+- Esc followed at once by keys that could begin a terminal's reply, such as `P1` or `]1`, may take
+  effect only at the next control key, or after a pause of a second. If they end as a reply does, in
+  Ctrl-G or in Esc and `\`, they're ignored.
 - A blank neighbor, whether it's typed or pasted, means that there's none.
 - In a filter's row, the noise panel is for that filter, even if it isn't wanted. In the upper
   fields, it's for the filter in whose row a value was last changed, which is r at the start. If that

@@ -41,7 +41,8 @@ so a slip such as `,5` is refused.
 
 An Esc that arrives together with the next key, as it may on a slow link, counts as Esc and then
 that key, and so does Alt with a key. That has a limit: Esc followed at once by `[` or `O` begins a
-key such as an arrow, so the Esc and what's typed just after it may be lost.
+key such as an arrow, so the Esc and what's typed just after it may be lost. Some terminals send Alt
+with an arrow that way too, and it does nothing.
 
 ## Short exposures
 A shutter takes a moment to open and close, so a very short frame is unevenly lit, and measurements

@@ -5,6 +5,20 @@ import ./app { App }
 // The form has no Alt keys, and a slow link can deliver Esc and the next key just as Alt is sent.
 pub const uses_alt = false
 
+// The library takes Esc and a quick "P1", "]1" or "_G" for the start of a terminal's reply. Without
+// a reply's ending, it was typed, and this returns its keys. For any other event there are none.
+pub fn mistaken_for_reply(event: Event) -> List<Event> {
+  :unknown(bytes) = event else return []
+  begins_reply = ["\x1bP", "\x1b]", "\x1b_"].any(start => bytes.starts_with(start))
+  if not begins_reply or bytes.ends_with("\x07") or bytes.ends_with("\x1b\\") { return [] }
+
+  var parser = tui.InputParser.new(bytes.size), typed: List<Event> = [:key(:escape, :plain)]
+  parser.push(bytes[1..])
+  parser.flush()
+  while parser.next_without_alt() is some(key) { typed.push(key) }
+  typed
+}
+
 // Returns false for a key that the form has no use for, which may then be a command.
 pub fn edit_form(edit state: App, event: Event) -> Bool {
   match event {

@@ -63,7 +63,11 @@ fn printed_after(bursts: [Str]) -> Text {
   Stdin.after(2s * (bursts.size + 1), "q")
   Stdout.out.clear()
   expect main() == 0
-  Stdout.out.utf8_lossy().cut_text("EXPOSURE REQUEST").1 else panic("no request was printed")
+
+  // The screen comes first, and may have shown the request's page.
+  output = Stdout.out.utf8_lossy()
+  [_, .., request] = output.split_text("EXPOSURE REQUEST").list() else panic("nothing was printed")
+  request
 }
 
 test "an Esc that arrives with the next key cancels a number, and that key begins another" {

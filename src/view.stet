@@ -42,22 +42,32 @@ fn show_at_size(edit state: App, columns: Size, rows: Size) {
     ui.key_help()
   })
 
-  if state.page is not :form or not keys.takes_letters(state) { commands(edit state, has_room) }
+  if commands(edit state, has_room, (key, help) => ui.is_pressed(key, help: help)) { ui.quit() }
+  ui.on_event(event => {
+    typed = keys.mistaken_for_reply(event)
+    press_each(edit state, typed, has_room)
+    not typed.is_empty()
+  })
 }
 
-fn commands(edit state: App, has_room: Bool) {
+// Offers each key to the same handlers, in the same order, as if it had arrived by itself.
+fn press_each(edit state: App, typed: [tui.Event], has_room: Bool) {
+  for event in typed {
+    keys.settle_step(edit state, event)
+    if state.page is :form and has_room and keys.edit_form(edit state, event) { continue }
+    if commands(edit state, has_room, (key, _) => event == :key(key, :plain)) { return ui.quit() }
+  }
+}
+
+// `is_pressed` is given each key that's a command just now, with its help. Returns true to quit.
+fn commands(edit state: App, has_room: Bool, is_pressed: fn(tui.Key, Str) -> Bool) -> Bool {
+  if state.page is :form and keys.takes_letters(state) { return false }
   shows_goals = state.page is :request or (state.page is :form and has_room)
-  if shows_goals and ui.is_pressed(:char('f'), help: "fit") { state.toggle_fitting() }
-  if state.page is not :form and ui.is_pressed(:escape, help: "form") { state.page = :form }
-  if state.page is not :request and ui.is_pressed(:char('r'), help: "request") {
-    state.page = :request
-  }
-
-  if state.page is not :tables and ui.is_pressed(:char('t'), help: "tables") {
-    state.page = :tables
-  }
-
-  if ui.is_pressed(:char('q'), help: "print and quit") { ui.quit() }
+  if shows_goals and is_pressed(:char('f'), "fit") { state.toggle_fitting() }
+  if state.page is not :form and is_pressed(:escape, "form") { state.page = :form }
+  if state.page is not :request and is_pressed(:char('r'), "request") { state.page = :request }
+  if state.page is not :tables and is_pressed(:char('t'), "tables") { state.page = :tables }
+  is_pressed(:char('q'), "print and quit")
 }
 
 // The margins give way to a line that needs their room, as a filter's row with large figures does.
