@@ -15,7 +15,8 @@ None.
 7. I'm never told that a request fits my award when it's too long or lacks a filter.
 8. Wherever the noise panel or the request promises an S/N that the neighbor could spoil, it gives
    the clear distance, and never understates it.
-9. A number that I type is entered as typed, or refused with the form as it was before I began.
+9. A number that I type, with my corrections, is entered as typed, or refused with the form as it
+   was before I began.
 10. A fitted request never overruns my award unless the starting goals do, and no goal that isn't
     held could be raised by 1 within it.
 11. Fitting never alters what I entered, and a held goal is never changed.
@@ -32,6 +33,7 @@ None.
   a star's image in r as it reaches the detector, so airmass doesn't widen it further.
 - The detector's limit is judged with no cloud, whatever is entered, since cloud may clear.
 - The sky's brightness depends only on the filter and the moon.
+- The flat field's error applies to the target's light, and not to the sky's.
 - Stars are Gaussians, and the target is measured in a circle with a radius of one image width.
 - The neighbor's light isn't counted as noise, and there's no field for its separation. Instead a
   planned filter has a clear distance of w × (1 + √(log₂K / 4)), rounded up to 0.1 arcsec. Here w is
@@ -49,7 +51,7 @@ None.
 - An overload is blamed on the brighter star, or on the neighbor in a tie. If it takes the light of
   both, it's blamed on both.
 - A lower goal, more points, softer seeing or a better sky is advised only if it can get past the
-  obstacle that's named. Another obstacle may lie behind that one.
+  obstacle that's named. Another obstacle may lie behind that one. Slow readout is never advised.
 - Filters run in the order u, g, r, i, z, and each has one exposure length. Of two plans that take
   the same time, the one with longer exposures is chosen.
 - Every figure that's shown for a lengthened plan is its own, except the clear distance. That

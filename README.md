@@ -143,6 +143,7 @@ The proofs start once your keys have become a form, and stop before the answers 
 They take the instrument's tables and the program's model of light as given. That model has limits:
 - It leaves the neighbor's light out of the noise, so a neighbor inside the clear distance can give
   a lower S/N than is promised.
+- It applies the flat field's error to the target's light, and not to the sky's.
 - It leaves out the uneven lighting of exposures that have to stay under 10 s.
 - It takes seeing as the width at the detector, and doesn't widen it for airmass. So enter the
   seeing that you expect at the target, and not at the zenith.
@@ -166,7 +167,10 @@ They take the instrument's tables and the program's model of light as given. Tha
   filter's figures with what was entered and planned, and follow the printed steps as an operator
   would.
 - The keys, and that showing or printing a form doesn't panic. Generated numbers, with and without
-  a sign, are typed key by key, to see that each is entered as typed or changes nothing.
+  a sign, are typed key by key, to see that each is entered as typed or changes nothing, whatever
+  character begins it. Generated corrections are followed by a plain model, to see that the form
+  changes only when they're accepted, and that Esc leaves it as it was. The whole program is run
+  with Esc and a generated key together and apart, to see that it prints the same request.
 - All of it together: test/model.py types forms into the built program, and judges what it prints
   by a separate model, with fitting off and on.
 

@@ -105,3 +105,7 @@ None of these is clearly against the spec or the notes, but each could hurt a us
 5. **Typing a choice's name runs commands.** On Readout, type `fast`, and Esc to leave the page of
    tables that its `t` opened. Readout is still slow, and its `f` has turned fitting on, so the goals
    are now 22, 22 and 16.
+
+## Since those two reviews
+Both bugs are fixed. So are the first review's question 2, on frames under 10 s, and the second's
+questions 2 and 3, on Delete and Esc. The owner has settled the other questions as built.
