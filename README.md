@@ -145,7 +145,7 @@ They take the instrument's tables and the program's model of light as given. Tha
   a lower S/N than is promised.
 - It applies the flat field's error to the target's light, and not to the sky's.
 - It leaves out the uneven lighting of exposures that have to stay under 10 s.
-- It takes seeing as the width at the detector, and doesn't widen it for airmass. So enter the
+- It takes seeing as the width in r at the detector, and doesn't widen it for airmass. So enter the
   seeing that you expect at the target, and not at the zenith.
 - It overstates the fullest pixel by up to 25%, and also puts the neighbor on top of the target,
   which doubles it for two equal stars. "Quickest", "longest" and "unreachable" are judged with that

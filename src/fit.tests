@@ -20,7 +20,7 @@ test "a goal is raised if that fills the award exactly" {
   expect wanted_goals(Form { pattern: :stare, awarded: 0.11, bands }) == [10]
 }
 
-// The rules in NOTES.md, word for word. It plans the whole request again at every step.
+// The rules in README.md and NOTES.md, as written. It plans the whole request again at every step.
 fn slowly_fitted(entered: Form) -> Form {
   var working = Form { ..entered, is_fitting: false }
   for edit band in working.bands {
