@@ -1,56 +1,21 @@
-// A Session runs the view with no terminal.
 import ./clearance
 import ./fields { Field }
 import ./form { Band, Form, Sky }
 import ./instrument { Filter, Hundredths }
+import ./keyboard {
+  back_tab, backspace, ctrl_a, ctrl_h, delete, down, escape, home, left, pasted, right, up,
+}
 import ./noise { Source }
 import ./plan
 import ./samples { Sample }
 import ./saturation
-
-const up = "\x1b[A"
-const down = "\x1b[B"
-const right = "\x1b[C"
-const left = "\x1b[D"
-const back_tab = "\x1b[Z"
-const delete = "\x1b[3~"
-const escape = "\x1b"
-const backspace = "\x7f"
-const ctrl_h = "\x08"
+import ./screen { Screen, after, opening }
 
 // The cursor starts on the target's magnitude in r.
 const to_name: Text = up.repeat(6) + left
 
-data Screen { state: App, frame: tui.Frame, has_quit: Bool }
-
-fn after(typed: Str, size: (Int, Int) = (80, 24), asked: Form = Form {}) -> Screen {
-  press(App.new(asked), typed, size)
-}
-
-fn Screen.then(self, typed: Str) -> Screen { press(@state, typed, (80, 24)) }
-
-fn press(take before: App, typed: Str, size: (Int, Int)) -> Screen {
-  var state = before, session = ui.Session.new(size)
-  session.send_keys(typed, uses_alt: keys.uses_alt)
-  frame = session.render((edit provider) => with ui.View = edit provider { show(edit state) })
-  Screen { state, frame, has_quit: session.has_quit() }
-}
-
-fn Screen.shows(self, text: Str) -> Bool { @frame.text().contains(text) }
-
-// Whether a line has just these words, in this order, between its borders.
-fn Screen.has_line(self, text: Str) -> Bool {
-  @frame.text().replace("│", " ").lines().any(line => line.words().list() == text.words().list())
-}
-
-fn Screen.color_of(self, text: Str) -> tui.Color? {
-  @frame.runs().flat_map(row => row).first_where(run => run.text.contains(text))?.style.color
-}
-
-fn Screen.selection(self) -> Text { ui.highlighted_text(@frame).trim() }
-
 test "typing replaces a value once it's accepted" {
-  expect after("").selection() == "23.50"
+  expect opening().selection() == "23.50"
   expect after("21.2").selection() == "21.2_" and after("21.2").state.form == Form {}
   expect after("21.2{each("\r", "\t", down)}").state.form.band(:r).target == 21.2
   expect after("21.2{escape}").selection() == "23.50"
@@ -62,11 +27,11 @@ test "Enter and Backspace edit the value that's there" {
 }
 
 test "Backspace works on a terminal that sends it as Ctrl-H" {
-  awarded = after("").set(:awarded, "2{ctrl_h}1")
+  awarded = opening().set(:awarded, "2{ctrl_h}1")
   expect awarded.selection() == "1.00"
   expect awarded.shows("TOO LONG: takes 2:29:33 of the 1:00:00 awarded, which is 1:29:33 over.")
-  expect after("").set(:goal(:r), "25{ctrl_h}0").state.form == Form {}
-  expect after("").set(:name, "abc{ctrl_h}d").selection() == "abd"
+  expect opening().set(:goal(:r), "25{ctrl_h}0").state.form == Form {}
+  expect opening().set(:name, "abc{ctrl_h}d").selection() == "abd"
 }
 
 test "a value that's refused stays to be corrected, and the range is shown" {
@@ -129,15 +94,15 @@ test "a number that begins with something else is refused, and never loses that 
     (:neighbor(:r), "-,5", "15.20"),
   )
 
-  screen = after("").set(field, typed)
+  screen = opening().set(field, typed)
   expect screen.shows("Refused") and screen.selection() == "{typed}_"
   expect screen.state.form == Form {} and screen.then(escape).selection() == value
 }
 
 test "a point may begin a number, and Space begins none" {
-  screen = after("").set(:awarded, ".5")
+  screen = opening().set(:awarded, ".5")
   expect screen.selection() == "0.50" and screen.shows("TOO LONG")
-  expect after(" q").has_quit and after(" q").printed() == after("").printed()
+  expect after(" q").has_quit and after(" q").printed() == opening().printed()
 }
 
 test "a minus still steps, and only the last is taken for a sign" {
@@ -148,14 +113,13 @@ test "a minus still steps, and only the last is taken for a sign" {
 }
 
 test "a minus is a step for good once a key that begins no number follows it" {
-  between =
-    each("\u{200e}", " ", "f", "h", "=- ", "\x1b[H", "\x01", escape, "r{escape}", "t{escape}")
+  between = each("\u{200e}", " ", "f", "h", "=- ", home, ctrl_a, escape, "r{escape}", "t{escape}")
   screen = after("{right}-").then(between).then("14")
   expect screen.selection() == "14_" and screen.then(escape).selection() == "15.10"
 }
 
 test "a minus is a step for good after a visit to another page, even from a hidden form" {
-  away = press(after("{right}-").state, "r", (79, 24))
+  away = after("{right}-").resized((79, 24)).then("r").resized((80, 24))
   expect away.then("{escape}14").selection() == "14_"
 }
 
@@ -170,7 +134,7 @@ test "a plus that begins a number is its sign too" {
 }
 
 test "a number that's pasted after a minus is negative" {
-  expect after("{right}-\x1b[200~1.46\x1b[201~").selection() == "-1.46_"
+  expect after("{right}-{pasted("1.46")}").selection() == "-1.46_"
 }
 
 test "a minus on a choice is only a step" {
@@ -185,7 +149,7 @@ test "letters in a name aren't commands" {
 }
 
 test "a paste can't put control characters in the name" {
-  expect after("{to_name}\x1b[200~M31\x07\nhalo\x1b[201~\r").state.form.name == "M31  halo"
+  expect after(to_name + pasted("M31\x07\nhalo") + "\r").state.form.name == "M31  halo"
 }
 
 test "a long name shows its end" {
@@ -194,7 +158,7 @@ test "a long name shows its end" {
 
 test "a long paste of characters that have no width doesn't freeze the form" {
   invisible = "\u{200b}".repeat(100_000)
-  expect after("{to_name}\x1b[200~{"x".repeat(30)}{invisible}end\x1b[201~").shows("end_")
+  expect after(to_name + pasted("{"x".repeat(30)}{invisible}end")).shows("end_")
 }
 
 test "the arrows stop at the edges, and Tab goes around" {
@@ -212,7 +176,7 @@ test "Tab reaches every field, and each has its value and its whole hint on the 
 }
 
 test "the whole form" {
-  expect after("").frame.text().trim_end() == """
+  expect opening().frame.text().trim_end() == """
     ╭ Kestrel exposure request ────────────╮╭ Expected sky ────────────────────────╮
     │ Target   none                        ││ Seeing   0.70   to  1.10   arcsec    │
     │ Awarded  3.00     hours              ││ Airmass  1.10   to  1.50             │
@@ -253,7 +217,7 @@ test "what's shown as safe stops at the shutter's limit" {
 test "the screen shows what was entered, each filter's plan and the verdict" (sample: Sample) {
   asked = sample.form()
   sky = asked.sky
-  screen = after("", asked: asked)
+  screen = opening(asked)
   points = asked.pattern.offsets().size.with_noun("point", "points")
   readout = if asked.readout is :slow { "slow 42 s, noise 4 e-" } else { "fast 12 s, noise 9 e-" }
   expect screen.has_line("Target none Seeing {sky.seeing_from} to {sky.seeing_to} arcsec")
@@ -293,7 +257,7 @@ fn expected_outcome(asked: Form, filter: Filter) -> Text {
 test "the noise panel's figures are those of the cursor's filter" (sample: Sample, filter: Filter) {
   asked = sample.form()
   band = asked.band(filter)
-  screen = after(up.repeat(2) + down.repeat(Int(filter)), asked: asked)
+  screen = after(up.repeat(2) + down.repeat(Int(filter)), asked)
   if not band.is_wanted {
     expect screen.shows("Filter {filter.name} isn't in the request.")
     return
@@ -334,7 +298,7 @@ test "the noise panel's clear distance follows the neighbor" {
   expect after("{right}23.5\r").shows("Neighbor must be ≥ 2.7 arcsec away")
   expect after("{right}29\r").shows("Neighbor must be ≥ 1.5 arcsec away")
   expect not after(right + each("30\r", delete, "5\r")).shows("away")
-  expect after("", asked: Form { sky: Sky { seeing_to: 5 } }).shows("≥ 15.9 arcsec away")
+  expect opening(Form { sky: Sky { seeing_to: 5 } }).shows("≥ 15.9 arcsec away")
 }
 
 test "the noise panel gives a clear distance just for a planned filter that has one" (
@@ -342,7 +306,7 @@ test "the noise panel gives a clear distance just for a planned filter that has 
   filter: Filter,
 ) {
   asked = sample.form()
-  screen = after(up.repeat(2) + down.repeat(Int(filter)), asked: asked)
+  screen = after(up.repeat(2) + down.repeat(Int(filter)), asked)
   is_planned = asked.band(filter).is_wanted and plan.choose(asked, filter) is :exposures(_)
   if is_planned and clearance.distance(asked, filter) is some(distance) {
     expect screen.shows("Neighbor must be ≥ {distance} arcsec away")
@@ -369,7 +333,7 @@ test "there's no advice to go past what the form allows" {
     (Band { target: 30, neighbor: 9 }, "better sky"),
   )
 
-  screen = after("", asked: Form { pattern: :grid, sky, bands: [band; 5] })
+  screen = opening(Form { pattern: :grid, sky, bands: [band; 5] })
   expect screen.shows("can't be reached in r") and not screen.shows(advice)
 }
 
@@ -377,7 +341,7 @@ test "a remedy is advised just when it can get past the obstacle" (sample: Sampl
   asked = sample.form()
   for refusal in Request(asked).refusals {
     filter = refusal.filter
-    screen = after(up.repeat(2) + down.repeat(Int(filter)), asked: asked)
+    screen = after(up.repeat(2) + down.repeat(Int(filter)), asked)
     match refusal.obstacle {
       :too_bright => {
         softest = Form { ..asked, sky: Sky { ..asked.sky, seeing_from: 5, seeing_to: 5 } }
@@ -410,11 +374,11 @@ fn has_plan_in_a_better_sky(asked: Form, filter: Filter) -> Bool {
 }
 
 test "only a request that fits is green, and only the main noise stands out" {
-  expect after("").color_of("FITS") == :green
+  expect opening().color_of("FITS") == :green
   expect after("25\r").color_of("TOO LONG") == :yellow
   expect after("30\r").color_of("INCOMPLETE") == :red
-  expect after("").color_of("sky          █") == :yellow
-  expect after("").color_of("readout      █") == :usual
+  expect opening().color_of("sky          █") == :yellow
+  expect opening().color_of("readout      █") == :usual
 }
 
 test "in a filter's row, the noise panel is for that filter" {
@@ -437,31 +401,25 @@ test "a value that's changed and changed back has still been changed, but a sign
 
 test "in the upper fields, the noise panel says so if no filter is chosen" {
   asked = Form { bands: [Band { is_wanted: false, target: 20, neighbor: none }; 5] }
-  screen = after(to_name, asked: asked)
+  screen = after(to_name, asked)
   expect screen.shows("No filter is chosen.") and not screen.shows("Noise in")
 }
 
 // What might be done in a field, with spaces between the keys. None leaves anything half typed.
-table Edit | keys: Str {
+table Edit | keys: Text {
   look     | ""
   reenter  | "\r \r"
   set      | "1 6 \r"
   leave    | "1 7 \t"
-  abandon  | "1 8 \x1b"
-  refused  | "9 9 9 9 \r \x1b"
+  abandon  | "1 8 {escape}"
+  refused  | "9 9 9 9 \r {escape}"
   step     | "+"
   hold     | "h"
   fit      | "f"
-  delete   | "\x1b[3~"
+  delete   | delete
 }
 
 type Column = Int where 0 <= it <= 4
-
-fn Screen.go_to(self, field: Field) -> Screen {
-  var state = @state
-  while state.field != field { state.move(:next) }
-  press(state, "", (80, 24))
-}
 
 test "in the upper fields, the noise panel is for the last filter changed, or the first wanted" (
   wanted: [Bool; 5],
@@ -469,7 +427,7 @@ test "in the upper fields, the noise panel is for the last filter changed, or th
 ) {
   var asked = Form {}
   for at, is_wanted in wanted { asked.bands[at].is_wanted = is_wanted }
-  var screen = after("", asked: asked), last_changed = Filter.r
+  var screen = opening(asked), last_changed = Filter.r
   for (row, column, action) in visits {
     places: List<Field> = [:wanted(row), :target(row), :neighbor(row), :goal(row), :awarded]
     screen = screen.go_to(places[column])
@@ -509,7 +467,7 @@ test "a number that's typed is entered as typed, or leaves everything as it was"
   if field.kind() is not :number or (whole is none and fraction is none) { return }
   typed =
     sign.text + (whole.map(part => "{part}") else "") + (fraction.map(part => ".{part}") else "")
-  expect_entered_as_typed(after("", asked: sample.form()).go_to(field), typed)
+  expect_entered_as_typed(opening(sample.form()).go_to(field), typed)
 }
 
 // The keys that do something else on a number field.
@@ -523,7 +481,7 @@ test "so is one that begins with any other printable character" (
 ) {
   if field.kind() is not :number or first.is_unsafe_to_print() { return }
   if steps_and_commands.contains("{first}") { return }
-  expect_entered_as_typed(after("").go_to(field), "{sign.text}{first}{rest}")
+  expect_entered_as_typed(opening().go_to(field), "{sign.text}{first}{rest}")
 }
 
 test "every character on the keyboard begins a number, unless it's a step or a command" {
@@ -546,7 +504,7 @@ fn expect_entered_as_typed(start: Screen, typed: Str) {
 
   // A paste arrives whole, so no part of it can be mistaken for a command.
   entered = start.then("{typed}\r")
-  expect entered.state == start.then("\x1b[200~{typed}\x1b[201~\r").state
+  expect entered.state == start.then("{pasted(typed)}\r").state
   if entered.shows("Refused") {
     expect entered.state.form == start.state.form and entered.then(escape).state == start.state
   } else {
@@ -555,12 +513,12 @@ fn expect_entered_as_typed(start: Screen, typed: Str) {
 }
 
 // What might be pressed in the middle of typing.
-table Stroke | keys: Str {
+table Stroke | keys: Text {
   one        | "1"
   five       | "5"
   point      | "."
   letter     | "f"
-  pasted     | "\x1b[200~2\x1b[201~"
+  paste      | pasted("2")
   erase      | backspace
   erase_too  | ctrl_h
   empty      | delete
@@ -569,7 +527,7 @@ table Stroke | keys: Str {
 fn Stroke.applied_to(self, text: Str) -> Text {
   match self {
     :one | :five | :point | :letter => text + @keys
-    :pasted => text + "2"
+    :paste => text + "2"
     :erase | :erase_too => text.first_bytes(max(text.size - 1, 0))
     :empty => ""
   }
@@ -583,7 +541,7 @@ test "what's typed and corrected changes nothing until it's accepted, and is the
   strokes: Strokes,
 ) {
   if field.kind() is :choice { return }
-  start = after("", asked: Form { name: "M31" }).go_to(field)
+  start = opening(Form { name: "M31" }).go_to(field)
   var screen = start.then(if keeps_value { "\r" } else { "2" })
   var meant = if keeps_value { field.value(start.state.form) } else { "2" }
   for stroke in strokes {
@@ -601,7 +559,7 @@ test "what's typed and corrected changes nothing until it's accepted, and is the
 
 test "no key but Enter, Tab or an arrow changes the form while something is being typed" {
   field = each(Field.name, :awarded, :neighbor(:r))
-  start = after("", asked: Form { name: "M31" }).go_to(field)
+  start = opening(Form { name: "M31" }).go_to(field)
   typing = start.then("2")
   characters = List.filled_by(128, byte => "{Char(u8(byte))}")
   editing_and_function_keys = List.filled_by(24, code => "\x1b[{code + 1}~")
@@ -613,13 +571,13 @@ test "no key but Enter, Tab or an arrow changes the form while something is bein
 }
 
 test "a short screen drops the noise panel, and a tiny one asks for room" {
-  short = after("", (80, 17))
+  short = opening(size: (80, 17))
   expect short.shows("36 × 38 s") and short.shows("FITS") and not short.shows("Noise in")
-  expect after("", each((80, 16), (79, 24))).shows("at least 80 by 17")
+  expect opening(size: each((80, 16), (79, 24))).shows("at least 80 by 17")
 }
 
 test "a neighbor can't be deleted while the screen is too small to show it" {
-  expect after(right + delete, (79, 24)).state.form.band(:r).neighbor == 15.2
+  expect after(right + delete, size: (79, 24)).state.form.band(:r).neighbor == 15.2
 }
 
 test "what's being typed waits while the screen is too small" {
@@ -634,15 +592,16 @@ test "what's being typed waits while the screen is too small" {
 }
 
 test "a screen that's too small still has the other pages, and q" {
-  expect after("r", (79, 16)).shows("EXPOSURE REQUEST") and after("q", (79, 16)).has_quit
+  expect after("r", size: (79, 16)).shows("EXPOSURE REQUEST")
+    and after("q", size: (79, 16)).has_quit
 }
 
 test "any form can be drawn at any size" (asked: Form, columns: u8, rows: u8) {
-  _ = after("", (Int(columns), Int(rows)), asked)
+  _ = opening(asked, (Int(columns), Int(rows)))
 }
 
 test "nothing is cut off at the standard size" (asked: Form) {
-  expect not after("", asked: Form { ..asked, name: "" }).shows("…")
+  expect not opening(Form { ..asked, name: "" }).shows("…")
 }
 
 test "the request has a page, which scrolls to its end" {
@@ -657,7 +616,7 @@ test "the request's page gives the clear distances below the S/N, each on one li
   }
 
   soft = Form { sky: Sky { seeing_to: 5 } }
-  expect after("r" + down.repeat(9), asked: soft).shows("neighbor at least 15.9 arcsec away.")
+  expect after("r" + down.repeat(9), soft).shows("neighbor at least 15.9 arcsec away.")
 }
 
 test "an unreachable filter's row isn't wrapped on the request's page" {
@@ -669,7 +628,7 @@ test "an unreachable filter's row isn't wrapped beside seven digits of noise" {
   asked.bands[1] = Band { target: 17.5, neighbor: none, goal: 299 }
   asked.bands[2].neighbor = 5
   asked.bands[3].is_wanted = false
-  rows = after("r", asked: asked).frame.text().lines().map(line => line.trim_prefix("│").trim())
+  rows = after("r", asked).frame.text().lines().map(line => line.trim_prefix("│").trim())
   expect rows.any(
     row => row.starts_with("g ") and row.contains("299.0") and row.contains("1512940")
   )
@@ -681,7 +640,7 @@ fn expect_whole_rows(asked: Form) -> Int {
   lines = report.text(Request(asked)).lines().map(line => "{line}")
   top = lines.find_where(line => line.starts_with("Filter  Target")) else return 0
   rows = lines[top..top + 2 + asked.bands.count(band => band.is_wanted)]
-  screen = after("r" + down.repeat(top), asked: asked)
+  screen = after("r" + down.repeat(top), asked)
   for row in rows { expect screen.shows(row) }
   rows.map(row => row.size).max() else 0
 }
@@ -714,7 +673,7 @@ test "the instrument's tables fit on a standard screen" {
 }
 
 test "other pages don't edit the form, and Esc goes back to it" {
-  expect after("r12\r+t{delete}{down}{escape}").frame.text() == after("").frame.text()
+  expect after("r12\r+t{delete}{down}{escape}").frame.text() == opening().frame.text()
 }
 
 fn keys_for(choices: [u8]) -> Text {
@@ -754,16 +713,17 @@ test "after any run of keys, Ctrl-H does just what Backspace does" (choices: Lis
 
 test "keys change the form just when its fields are on the screen" (choices: [u8; 8]) {
   size = (each(79, 80), each(16, 17))
-  if after("", size).shows("Neighbor") {
-    expect after("+", size).state.form != Form {}
+  if opening(size: size).shows("Neighbor") {
+    expect after("+", size: size).state.form != Form {}
   } else {
-    state = after(keys_for(choices), size).state
+    state = after(keys_for(choices), size: size).state
     expect state.draft is none and state.field == App.new().field
 
     // The request's page is shown at any size, and f works there.
     var is_fitting = false
     for at, choice in choices {
-      if keys_for([choice]) == "f" and after(keys_for(choices[..at]), size).state.page is :request {
+      if keys_for([choice]) == "f"
+          and after(keys_for(choices[..at]), size: size).state.page is :request {
         is_fitting = not is_fitting
       }
     }
@@ -788,15 +748,15 @@ test "the filters, while fitting" {
 }
 
 test "f works on the form and the request's page, where its effect can be seen" {
-  expect after("f").shows("Fitting is on") and after("ff").state == after("").state
+  expect after("f").shows("Fitting is on") and after("ff").state == opening().state
   expect after("rf").shows("The goals were fitted") and not after("frf").shows("fitted")
-  expect after("tf").state.form == Form {} and after("f", (79, 24)).state.form == Form {}
-  expect after("rf", (79, 16)).shows("The goals were fitted")
+  expect after("tf").state.form == Form {} and after("f", size: (79, 24)).state.form == Form {}
+  expect after("rf", size: (79, 16)).shows("The goals were fitted")
 }
 
 test "h holds the goal from anywhere in a filter's row, and only there" {
   for field in app.layout.flat_map(row => row) {
-    screen = after("").go_to(field).then("h")
+    screen = opening().go_to(field).then("h")
     var expected = Form {}
     if field.filter() is some(filter) { expected.bands[Int(filter)].is_held = true }
     expect screen.state.form == expected and screen.then("h").state.form == Form {}
@@ -832,9 +792,9 @@ test "while fitting, a row has both goals, and its plan and noise panel are the 
   filter: Filter,
 ) {
   to_row = up.repeat(2) + down.repeat(Int(filter))
-  screen = after("f{to_row}", asked: sample.form())
+  screen = after("f{to_row}", sample.form())
   fitted = Request(sample.fitting_form())
-  by_hand = after(to_row, asked: Form { ..fitted.form, is_fitting: false })
+  by_hand = after(to_row, Form { ..fitted.form, is_fitting: false })
   expect screen.frame.text().lines()[14..21] == by_hand.frame.text().lines()[14..21]
   expect screen.has_line(wording.verdict(fitted)) and not screen.shows("…")
 
@@ -856,23 +816,9 @@ test "while fitting, the widest figures still fit the form and the request's pag
     bands: [band, band, Band { ..band, is_held: true }, band, band],
   }
 
-  expect not after("f", asked: asked).shows("…")
+  expect not after("f", asked).shows("…")
   _ = expect_whole_rows(Form { ..asked, is_fitting: true })
 }
-
-fn Screen.set(self, field: Field, value: Str) -> Screen { @go_to(field).then("{value}\r") }
-fn Screen.hold(self, filter: Filter) -> Screen { @go_to(:goal(filter)).then("h") }
-fn Screen.printed(self) -> Text { report.text(@state.request) }
-
-// The working goals that the rows show, from the top.
-fn Screen.working_goals(self) -> List<Int> {
-  @frame.text().replace("│", " ").lines().filter_map(line => match line.words().list() {
-    [_, "yes", _, _, _, "→" | "=", goal, ..] => goal.to_int()
-    else => none
-  })
-}
-
-fn Screen.shows_all(self, texts: [Str]) -> Bool { texts.all(text => @shows(text)) }
 
 test "fitting spends the time that's to spare, and turning it off puts everything back" {
   screen = after("f")
@@ -882,7 +828,7 @@ test "fitting spends the time that's to spare, and turning it off puts everythin
     "15    → 16 │  28 × 39 s",
     "FITS: takes 2:57:13",
   ])
-  expect screen.then("f").printed() == after("").printed()
+  expect screen.then("f").printed() == opening().printed()
   expect screen.then("f").printed().contains("FITS: takes 2:29:33")
 }
 
@@ -900,7 +846,7 @@ test "the fit follows the moon and the readout" {
 }
 
 test "a held goal is paid for by the others" {
-  short = after("").set(:awarded, "2").then("f")
+  short = opening().set(:awarded, "2").then("f")
   expect short.working_goals() == [18, 17, 13] and short.shows("Takes 1:56:09")
 
   held = short.hold(:r)
@@ -921,7 +867,7 @@ test "the fit follows the award, from just too little to more than can be spent"
 }
 
 test "starting goals that overrun are shown, and are too long" {
-  held = after("").set(:awarded, "1").hold(:g).hold(:r).then("f")
+  held = opening().set(:awarded, "1").hold(:g).hold(:r).then("f")
   expect held.working_goals() == [20, 20, 1] and held.shows("→ 1  │   4 × 10 s")
   expect held.has_line("TOO LONG: takes 1:57:33 of the 1:00:00 awarded, which is 0:57:33 over.")
   expect held.then("r").shows("The goal in i was lowered from 15 to 1.")
@@ -953,9 +899,9 @@ test "a goal that no award could buy is lowered, or is unreachable if it's held"
 test "f and h are letters in the name, and a hold matters only in a row and while fitting" {
   expect after("{to_name}fh\r").state.form == Form { name: "fh" }
 
-  at_moon = after("").go_to(:moon)
+  at_moon = opening().go_to(:moon)
   expect at_moon.then("h").state == at_moon.state
-  expect after("h").printed() == after("").printed()
+  expect after("h").printed() == opening().printed()
 }
 
 test "short exposures are lengthened, and every figure but the clear distance follows" {
@@ -988,7 +934,7 @@ test "a bright neighbor keeps exposures short, and the noise panel gives the lim
 }
 
 fn with_bright_targets() -> Screen {
-  after("").set(:target(:g), "19").set(:target(:r), "19").set(:target(:i), "19")
+  opening().set(:target(:g), "19").set(:target(:r), "19").set(:target(:i), "19")
 }
 
 test "a stare's single exposure is lengthened" {
@@ -1063,7 +1009,7 @@ test "the request, its page and the noise panel warn of just the filters with fr
   sample: Sample,
   is_fitting: Bool,
 ) {
-  start = after("", asked: Form { ..sample.form(), is_fitting })
+  start = opening(Form { ..sample.form(), is_fitting })
   var short = List<Text>(), in_beam = ""
   for line in start.printed().lines() {
     match line.words().list() {
