@@ -1,4 +1,6 @@
 // What a terminal sends for each key, for the tests that type.
+import ./app
+import ./fields { Field }
 
 pub const up = "\x1b[A"
 pub const down = "\x1b[B"
@@ -17,3 +19,18 @@ pub const ctrl_h = "\x08"
 pub const application_down = "\x1bOB"
 
 pub fn pasted(text: Str) -> Text { "\x1b[200~{text}\x1b[201~" }
+
+// The arrows that take the cursor from one field to another. They go by way of the first column,
+// which every row has.
+pub fn arrows(from: Field, to: Field) -> Text {
+  (from_row, from_column) = position(from)
+  (to_row, to_column) = position(to)
+  rows = to_row - from_row
+  vertical = if rows < 0 { up.repeat(-rows) } else { down.repeat(rows) }
+  left.repeat(from_column) + vertical + right.repeat(to_column)
+}
+
+fn position(field: Field) -> (Int, Int) {
+  row = app.layout.find_where(fields => fields.has(field)) else panic("every field is in a row")
+  (row, app.layout[row].find(field) else panic("the field is in that row"))
+}

@@ -2,6 +2,8 @@
 import sockets { FakeSignals }
 import system { FakeEnv, FakeLog, FakeStdin, FakeStdout }
 import unix { FakeTerminal }
+import ./fields { Field }
+import ./keyboard { application_down, back_tab, backspace, ctrl_c, delete, down, escape, up }
 
 with Env = FakeEnv.new(),
   Log = FakeLog.new(),
@@ -35,7 +37,7 @@ test "a request that can't be printed isn't a success" {
 
 test "Ctrl-C isn't a success, and prints no request" {
   run_as_written()
-  Stdin.after(1s, "\x03")
+  Stdin.after(1s, ctrl_c)
   expect main() == 130 and not Stdout.out.contains("EXPOSURE REQUEST")
 }
 
@@ -52,8 +54,8 @@ test "it says so if there's no terminal" {
   expect main() == 1 and Log.lines.any(line => line.contains("can't use the terminal"))
 }
 
-// The cursor starts on the target's magnitude in r.
-const to_awarded: Text = "\x1b[A".repeat(5) + "\x1b[D"
+// The keys that reach a field from the opening screen.
+fn go_to(field: Field) -> Text { keyboard.arrows(App.new().field, field) }
 
 // Sends each burst of keys in one piece, with a pause before the next, and returns the request.
 fn printed_after(bursts: [Str]) -> Text {
@@ -71,22 +73,22 @@ fn printed_after(bursts: [Str]) -> Text {
 }
 
 test "an Esc that arrives with the next key cancels a number, and that key begins another" {
-  expect printed_after([to_awarded, "2", "\x1b1.5", "\r"])
+  expect printed_after([go_to(:awarded), "2", "{escape}1.5", "\r"])
     .contains("TOO LONG: takes 2:29:33 of the 1:30:00 awarded, which is 0:59:33 over.")
 }
 
 test "an Esc that arrives with the next key leaves a page, and that key goes to the form" {
-  expect printed_after(["t", "\x1b22", "\r"]).contains("r        22.00")
+  expect printed_after(["t", "{escape}22", "\r"]).contains("r        22.00")
 }
 
-// Where an Esc might be pressed, and the keys that lead there from Awarded.
-table Place  | keys: Str {
-  at_rest    | ""
-  in_number  | "2"
-  in_name    | "\x1b[Ax"
-  on_choice  | "\x1b[B"
-  on_request | "r"
-  on_tables  | "t"
+// Where an Esc might be pressed, and the keys that lead there.
+table Place  | keys: Text {
+  at_rest    | go_to(:awarded)
+  in_number  | go_to(:awarded) + "2"
+  in_name    | go_to(:name) + "x"
+  on_choice  | go_to(:pattern)
+  on_request | go_to(:awarded) + "r"
+  on_tables  | go_to(:awarded) + "t"
 }
 
 type Printable = u8 where ' ' <= it <= '~'
@@ -94,12 +96,12 @@ type Printable = u8 where ' ' <= it <= '~'
 table OtherKey | keys: Str {
   enter        | "\r"
   tab          | "\t"
-  back_tab     | "\x1b[Z"
-  escape       | "\x1b"
-  backspace    | "\x7f"
-  delete       | "\x1b[3~"
-  up           | "\x1b[A"
-  down         | "\x1bOB"
+  back_tab     | back_tab
+  escape       | escape
+  backspace    | backspace
+  delete       | delete
+  up           | up
+  down         | application_down
   accented     | "é"
 }
 
@@ -107,10 +109,9 @@ type NextKey = printable(Printable) | other(OtherKey)
 
 // Types a digit afterward, so that the request shows which page and field the keys led to.
 fn expect_as_if_apart(place: Place, keys: Str) {
-  start = to_awarded + place.keys
-  finish = ["5\r", "\x1b", "\x1b[B"]
-  expect printed_after([start, "\x1b{keys}"] + finish)
-    == printed_after([start, "\x1b", keys] + finish)
+  finish = ["5\r", escape, down]
+  expect printed_after([place.keys, escape + keys] + finish)
+    == printed_after([place.keys, escape, keys] + finish)
 }
 
 test "anywhere, an Esc that arrives with the next key does what the two do apart" (
@@ -125,11 +126,11 @@ test "anywhere, an Esc that arrives with the next key does what the two do apart
 }
 
 test "so does one that arrives with keys that could begin a terminal's reply" {
-  keys = each("P1", "]1.5", "_G", "P12\x7f\x7f\x7f4", "]1é f", "]1\x1b", "]1r", "]1q ")
+  keys = each("P1", "]1.5", "_G", "P12{backspace.repeat(3)}4", "]1é f", "]1{escape}", "]1r", "]1q ")
   expect_as_if_apart(each(Place.all), keys)
 }
 
 test "a terminal's reply isn't typing" {
   reply = each("\x1b]11;rgb:ffff/ffff/ffff\x07", "\x1bP>|xterm\x1b\\")
-  expect printed_after([to_awarded, "2", reply, ".5\r"]).contains("of the 2:30:00 awarded")
+  expect printed_after([go_to(:awarded), "2", reply, ".5\r"]).contains("of the 2:30:00 awarded")
 }

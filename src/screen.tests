@@ -5,6 +5,7 @@ import ./app { App }
 import ./fields { Field }
 import ./form { Form }
 import ./instrument { Filter }
+import ./keyboard
 import ./keys
 import ./report
 import ./view
@@ -27,10 +28,11 @@ pub fn Screen.then(self, typed: Str) -> Screen { press(@state, typed, @size) }
 
 pub fn Screen.resized(self, size: (Int, Int)) -> Screen { press(@state, "", size) }
 
+// The arrows accept anything that's being typed.
 pub fn Screen.go_to(self, field: Field) -> Screen {
-  var state = @state
-  while state.field != field { state.move(:next) }
-  press(state, "", @size)
+  arrived = @then(keyboard.arrows(@state.field, field))
+  expect arrived.state.field == field
+  arrived
 }
 
 pub fn Screen.set(self, field: Field, value: Str) -> Screen { @go_to(field).then("{value}\r") }

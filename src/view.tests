@@ -11,9 +11,6 @@ import ./samples { Sample }
 import ./saturation
 import ./screen { Screen, after, opening }
 
-// The cursor starts on the target's magnitude in r.
-const to_name: Text = up.repeat(6) + left
-
 test "typing replaces a value once it's accepted" {
   expect opening().selection() == "23.50"
   expect after("21.2").selection() == "21.2_" and after("21.2").state.form == Form {}
@@ -42,47 +39,50 @@ test "a value that's refused stays to be corrected, and the range is shown" {
 }
 
 test "a goal may have zeros after its point, but no fraction" {
-  expect after("{right}{right}25.0\r").selection() == "25"
+  expect opening().set(:goal(:r), "25.0").selection() == "25"
 
-  screen = after("{right}{right}25.5\r")
+  screen = opening().set(:goal(:r), "25.5")
   expect screen.shows("Refused") and screen.state.form == Form {}
 }
 
 test "Delete removes a neighbor, but not a target" {
-  expect after(right + delete).state.form.band(:r).neighbor is none
-  expect after(right + delete).selection() == "none"
+  removed = opening().go_to(:neighbor(:r)).then(delete)
+  expect removed.state.form.band(:r).neighbor is none and removed.selection() == "none"
   expect after(delete).shows("Refused") and after(delete).state.form == Form {}
 }
 
 test "Delete in the middle of an edit only empties what's being typed" {
-  emptied = after("{right}\r{delete}")
+  emptied = opening().go_to(:neighbor(:r)).then("\r{delete}")
   expect emptied.selection() == "_" and emptied.shows("36 × 38 s")
   expect emptied.then(escape).selection() == "15.20" and emptied.then(escape).shows("36 × 38 s")
   expect emptied.then("14\r").selection() == "14.00"
   expect emptied.then("\r").selection() == "none"
-  expect after("{to_name}M31\rx{delete}{escape}").selection() == "M31"
-  expect after("{to_name}M31\r{delete}").selection() == "none"
   expect not after("99\r{delete}").shows("Refused")
+
+  named = opening().set(:name, "M31")
+  expect named.then("x{delete}{escape}").selection() == "M31"
+  expect named.then(delete).selection() == "none"
 }
 
 test "single keys step numbers and choices" {
   expect after("++-").selection() == "23.60" and after("=").selection() == "23.60"
-  expect not after("{left} ").state.form.band(:r).is_wanted
-  expect after("{left}5").state.draft is none
+  expect not opening().go_to(:wanted(:r)).then(" ").state.form.band(:r).is_wanted
+  expect opening().go_to(:wanted(:r)).then("5").state.draft is none
 }
 
 test "a negative number is refused, and the step that its sign took is undone" {
-  (keys, typed, value) = each(
-    (right, "-1.46", "15.20"),
-    (right, "-.5", "15.20"),
-    (right + delete, "-1.46", "none"),
-    (right + up.repeat(3), "-0.5", "0.00"),
+  (field, before, typed, value): (Field, Str, Str, Str) = each(
+    (:neighbor(:r), "", "-1.46", "15.20"),
+    (:neighbor(:r), "", "-.5", "15.20"),
+    (:neighbor(:r), delete, "-1.46", "none"),
+    (:cloud, "", "-0.5", "0.00"),
   )
 
-  screen = after("{keys}{typed}\r")
+  start = opening().go_to(field).then(before)
+  screen = start.then("{typed}\r")
   expect screen.shows("Refused") and screen.selection() == "{typed}_"
   expect screen.then(escape).selection() == value
-  expect after(keys + typed + escape).selection() == value
+  expect start.then(typed + escape).selection() == value
 }
 
 test "a number that begins with something else is refused, and never loses that character" {
@@ -106,70 +106,97 @@ test "a point may begin a number, and Space begins none" {
 }
 
 test "a minus still steps, and only the last is taken for a sign" {
-  expect after("{right}--").selection() == "15.00"
-  expect after("{right}-{right}{left}14\r").selection() == "14.00"
-  expect after("{right}--1").selection() == "-1_"
-  expect after("{right}--1{escape}").selection() == "15.10"
+  start = opening().go_to(:neighbor(:r))
+  expect start.then("--").selection() == "15.00"
+  expect start.then("-{right}{left}14\r").selection() == "14.00"
+  expect start.then("--1").selection() == "-1_"
+  expect start.then("--1{escape}").selection() == "15.10"
 }
 
 test "a minus is a step for good once a key that begins no number follows it" {
   between = each("\u{200e}", " ", "f", "h", "=- ", home, ctrl_a, escape, "r{escape}", "t{escape}")
-  screen = after("{right}-").then(between).then("14")
+  screen = opening().go_to(:neighbor(:r)).then("-").then(between).then("14")
   expect screen.selection() == "14_" and screen.then(escape).selection() == "15.10"
 }
 
 test "a minus is a step for good after a visit to another page, even from a hidden form" {
-  away = after("{right}-").resized((79, 24)).then("r").resized((80, 24))
+  away = opening().go_to(:neighbor(:r)).then("-").resized((79, 24)).then("r").resized((80, 24))
   expect away.then("{escape}14").selection() == "14_"
 }
 
 test "a sign never follows the cursor to another field" {
   screen = after("+").go_to(:target(:i)).then("21")
   expect screen.selection() == "21_" and screen.state.form.band(:r).target == 23.6
+
+  // That's so even if no key moved the cursor.
+  var state = after("+").state
+  state.move(:down)
+  state.type_text("21")
+  expect state.draft == "21" and state.form.band(:r).target == 23.6
 }
 
 test "a plus that begins a number is its sign too" {
-  expect after("{right}+14\r").selection() == "14.00"
-  expect after("{right}+99\r{escape}").selection() == "15.20"
+  expect opening().set(:neighbor(:r), "+14").selection() == "14.00"
+  expect opening().go_to(:neighbor(:r)).then("+99\r{escape}").selection() == "15.20"
 }
 
 test "a number that's pasted after a minus is negative" {
-  expect after("{right}-{pasted("1.46")}").selection() == "-1.46_"
+  expect opening().go_to(:neighbor(:r)).then("-{pasted("1.46")}").selection() == "-1.46_"
 }
 
 test "a minus on a choice is only a step" {
-  screen = after("{left}-1")
+  screen = opening().go_to(:wanted(:r)).then("-1")
   expect screen.selection() == "no" and screen.state.draft is none
 }
 
 test "letters in a name aren't commands" {
-  screen = after("{to_name}quasar Ω-1\r")
+  screen = opening().set(:name, "quasar Ω-1")
   expect screen.state.form.name == "quasar Ω-1" and not screen.has_quit
   expect after("q").has_quit
 }
 
 test "a paste can't put control characters in the name" {
-  expect after(to_name + pasted("M31\x07\nhalo") + "\r").state.form.name == "M31  halo"
+  expect opening().go_to(:name).then(pasted("M31\x07\nhalo") + "\r").state.form.name == "M31  halo"
 }
 
 test "a long name shows its end" {
-  expect after(to_name + "星".repeat(40) + "end").selection() == "…{"星".repeat(10)}end_"
+  expect opening().go_to(:name).then("星".repeat(40) + "end").selection()
+    == "…{"星".repeat(10)}end_"
 }
 
 test "a long paste of characters that have no width doesn't freeze the form" {
   invisible = "\u{200b}".repeat(100_000)
-  expect after(to_name + pasted("{"x".repeat(30)}{invisible}end")).shows("end_")
+  expect opening().go_to(:name).then(pasted("{"x".repeat(30)}{invisible}end")).shows("end_")
+}
+
+test "each arrow moves to the field that's beside the cursor on the screen" {
+  (from, arrow, to): (Field, Str, Field) = each(
+    (:target(:r), up, :target(:g)),
+    (:target(:r), down, :target(:i)),
+    (:target(:r), left, :wanted(:r)),
+    (:target(:r), right, :neighbor(:r)),
+    (:neighbor(:r), right, :goal(:r)),
+    (:goal(:u), up, :cloud),
+    (:cloud, up, :moon),
+    (:cloud, down, :target(:u)),
+    (:moon, up, :airmass_from),
+    (:airmass_from, left, :awarded),
+    (:awarded, up, :name),
+    (:awarded, down, :pattern),
+  )
+
+  expect opening().go_to(from).then(arrow).state.field == to
 }
 
 test "the arrows stop at the edges, and Tab goes around" {
   expect after(up.repeat(20) + left.repeat(9)).state.field == :name
   expect after(down.repeat(20) + right.repeat(9)).state.field == :goal(:z)
-  expect after(to_name + back_tab).state.field == :goal(:z)
+  expect opening().go_to(:name).then(back_tab).state.field == :goal(:z)
 }
 
 test "Tab reaches every field, and each has its value and its whole hint on the screen" {
   for presses, field in app.layout.flat_map(row => row) {
-    screen = after(to_name + "\t".repeat(presses) + delete)
+    screen = opening().go_to(:name).then("\t".repeat(presses) + delete)
     expect screen.state.field == field and screen.shows(field.hint())
     expect screen.selection().contains(field.value(screen.state.form))
   }
@@ -205,13 +232,13 @@ test "the whole form" {
 }
 
 test "the plan follows each change" {
-  expect after(right + delete).shows("4 × 317 s")
+  expect opening().go_to(:neighbor(:r)).then(delete).shows("4 × 317 s")
   expect after("25\r").shows("TOO LONG")
 }
 
 test "what's shown as safe stops at the shutter's limit" {
   // With no neighbor, the detector would take hours of this.
-  expect after(right + delete).shows("Safe up to  900 s")
+  expect opening().go_to(:neighbor(:r)).then(delete).shows("Safe up to  900 s")
 }
 
 test "the screen shows what was entered, each filter's plan and the verdict" (sample: Sample) {
@@ -257,7 +284,7 @@ fn expected_outcome(asked: Form, filter: Filter) -> Text {
 test "the noise panel's figures are those of the cursor's filter" (sample: Sample, filter: Filter) {
   asked = sample.form()
   band = asked.band(filter)
-  screen = after(up.repeat(2) + down.repeat(Int(filter)), asked)
+  screen = opening(asked).go_to(:target(filter))
   if not band.is_wanted {
     expect screen.shows("Filter {filter.name} isn't in the request.")
     return
@@ -295,9 +322,9 @@ test "the noise panel's figures are those of the cursor's filter" (sample: Sampl
 }
 
 test "the noise panel's clear distance follows the neighbor" {
-  expect after("{right}23.5\r").shows("Neighbor must be ≥ 2.7 arcsec away")
-  expect after("{right}29\r").shows("Neighbor must be ≥ 1.5 arcsec away")
-  expect not after(right + each("30\r", delete, "5\r")).shows("away")
+  expect opening().set(:neighbor(:r), "23.5").shows("Neighbor must be ≥ 2.7 arcsec away")
+  expect opening().set(:neighbor(:r), "29").shows("Neighbor must be ≥ 1.5 arcsec away")
+  expect not opening().go_to(:neighbor(:r)).then(each("30\r", delete, "5\r")).shows("away")
   expect opening(Form { sky: Sky { seeing_to: 5 } }).shows("≥ 15.9 arcsec away")
 }
 
@@ -306,7 +333,7 @@ test "the noise panel gives a clear distance just for a planned filter that has 
   filter: Filter,
 ) {
   asked = sample.form()
-  screen = after(up.repeat(2) + down.repeat(Int(filter)), asked)
+  screen = opening(asked).go_to(:target(filter))
   is_planned = asked.band(filter).is_wanted and plan.choose(asked, filter) is :exposures(_)
   if is_planned and clearance.distance(asked, filter) is some(distance) {
     expect screen.shows("Neighbor must be ≥ {distance} arcsec away")
@@ -316,12 +343,12 @@ test "the noise panel gives a clear distance just for a planned filter that has 
 }
 
 test "an unreachable goal is reported in its row, in the panel and in the verdict" {
-  screen = after("{right}9\r")
+  screen = opening().set(:neighbor(:r), "9")
   expect screen.shows("UNREACHABLE: overloads the detector")
   expect screen.shows("S/N 20 can't be reached in r.") and screen.shows("The neighbor overloads")
   expect screen.shows("INCOMPLETE: r unreachable.")
   expect after("30\r").shows("UNREACHABLE: too faint") and after("30\r").shows("would be sky")
-  expect after("{right}{right}500\r").shows("UNREACHABLE: beyond the flat field")
+  expect opening().set(:goal(:r), "500").shows("UNREACHABLE: beyond the flat field")
 }
 
 test "there's no advice to go past what the form allows" {
@@ -341,7 +368,7 @@ test "a remedy is advised just when it can get past the obstacle" (sample: Sampl
   asked = sample.form()
   for refusal in Request(asked).refusals {
     filter = refusal.filter
-    screen = after(up.repeat(2) + down.repeat(Int(filter)), asked)
+    screen = opening(asked).go_to(:target(filter))
     match refusal.obstacle {
       :too_bright => {
         softest = Form { ..asked, sky: Sky { ..asked.sky, seeing_from: 5, seeing_to: 5 } }
@@ -382,26 +409,26 @@ test "only a request that fits is green, and only the main noise stands out" {
 }
 
 test "in a filter's row, the noise panel is for that filter" {
-  expect after(down).shows("Noise in i")
-  expect after(up.repeat(2)).shows("Filter u isn't in the request")
+  expect opening().go_to(:target(:i)).shows("Noise in i")
+  expect opening().go_to(:target(:u)).shows("Filter u isn't in the request")
 }
 
 test "in the upper fields, the noise panel is for the filter that was last changed" {
-  expect after(up.repeat(5)).shows("Noise in r")
+  expect opening().go_to(:airmass_from).shows("Noise in r")
 
-  at_moon = after("{down}{right}{right}16{up.repeat(5)}")
-  expect at_moon.state.field == :moon and at_moon.shows("Noise in i")
-  expect at_moon.then("{down.repeat(5)}{left} {up.repeat(5)}").shows("Noise in g")
+  at_moon = opening().go_to(:goal(:i)).then("16").go_to(:moon)
+  expect at_moon.shows("Noise in i")
+  expect at_moon.go_to(:wanted(:i)).then(" ").go_to(:moon).shows("Noise in g")
 }
 
 test "a value that's changed and changed back has still been changed, but a sign's step hasn't" {
-  expect after("{down}{left}\r\r{to_name}").shows("Noise in i")
-  expect after("{down}-1{escape}{to_name}").shows("Noise in r")
+  expect opening().go_to(:wanted(:i)).then("\r\r").go_to(:name).shows("Noise in i")
+  expect opening().go_to(:target(:i)).then("-1{escape}").go_to(:name).shows("Noise in r")
 }
 
 test "in the upper fields, the noise panel says so if no filter is chosen" {
   asked = Form { bands: [Band { is_wanted: false, target: 20, neighbor: none }; 5] }
-  screen = after(to_name, asked)
+  screen = opening(asked).go_to(:name)
   expect screen.shows("No filter is chosen.") and not screen.shows("Noise in")
 }
 
@@ -486,7 +513,7 @@ test "so is one that begins with any other printable character" (
 
 test "every character on the keyboard begins a number, unless it's a step or a command" {
   for sign in Sign.all {
-    start = after(right + sign.text)
+    start = opening().go_to(:neighbor(:r)).then(sign.text)
     for byte in u8(' ')..=u8('~') {
       key = "{Char(byte)}"
       state = start.then(key).state
@@ -577,7 +604,8 @@ test "a short screen drops the noise panel, and a tiny one asks for room" {
 }
 
 test "a neighbor can't be deleted while the screen is too small to show it" {
-  expect after(right + delete, size: (79, 24)).state.form.band(:r).neighbor == 15.2
+  hidden = opening().go_to(:neighbor(:r)).resized((79, 24))
+  expect hidden.then(delete).state.form.band(:r).neighbor == 15.2
 }
 
 test "what's being typed waits while the screen is too small" {
@@ -620,7 +648,7 @@ test "the request's page gives the clear distances below the S/N, each on one li
 }
 
 test "an unreachable filter's row isn't wrapped on the request's page" {
-  expect after("{right}9\rr").shows("-  unreachable")
+  expect opening().set(:neighbor(:r), "9").then("r").shows("-  unreachable")
 }
 
 test "an unreachable filter's row isn't wrapped beside seven digits of noise" {
@@ -733,7 +761,7 @@ test "keys change the form just when its fields are on the screen" (choices: [u8
 }
 
 test "the filters, while fitting" {
-  screen = after("h{up}{up}h").go_to(:awarded).then("2\rf").go_to(:goal(:g))
+  screen = opening().hold(:r).hold(:u).set(:awarded, "2").then("f").go_to(:goal(:g))
   expect screen.frame.text().lines()[6..13].join("\n") == """
     ╭ Filters. Fitting is on (f toggles). Held: u, r (h toggles) ──────────────────╮
     │    Use  Target  Neighbor Goal    Fit│  Exposures   S/N      Time  Main noise │
@@ -766,11 +794,11 @@ test "h holds the goal from anywhere in a filter's row, and only there" {
 }
 
 test "a hold lasts until it's let go, and counts as changing its filter" {
-  screen = after("hff{left}  {right.repeat(3)}25\r")
+  screen = after("hff").go_to(:wanted(:r)).then("  ").set(:goal(:r), "25")
   expect screen.shows("Held: r (h") and screen.shows("25    held")
   expect screen.then("f").shows("25    = 25")
-  expect after("{down}{each("h", "hh")}{to_name}").shows("Noise in i")
-  expect after("{down}f{to_name}").shows("Noise in r")
+  expect opening().go_to(:target(:i)).then(each("h", "hh")).go_to(:name).shows("Noise in i")
+  expect opening().go_to(:target(:i)).then("f").go_to(:name).shows("Noise in r")
 }
 
 test "f and h are letters while a number is being typed" {
@@ -783,18 +811,18 @@ test "undoing a sign's step undoes its fit" {
 }
 
 test "the title has room for every hold" {
-  expect after(up.repeat(2) + "h{down}".repeat(5))
-    .shows("Fitting is off (f toggles). Held: u, g, r, i, z (h toggles)")
+  var screen = opening()
+  for filter in Filter.all { screen = screen.hold(filter) }
+  expect screen.shows("Fitting is off (f toggles). Held: u, g, r, i, z (h toggles)")
 }
 
 test "while fitting, a row has both goals, and its plan and noise panel are the working goal's" (
   sample: Sample,
   filter: Filter,
 ) {
-  to_row = up.repeat(2) + down.repeat(Int(filter))
-  screen = after("f{to_row}", sample.form())
+  screen = after("f", sample.form()).go_to(:target(filter))
   fitted = Request(sample.fitting_form())
-  by_hand = after(to_row, Form { ..fitted.form, is_fitting: false })
+  by_hand = opening(Form { ..fitted.form, is_fitting: false }).go_to(:target(filter))
   expect screen.frame.text().lines()[14..21] == by_hand.frame.text().lines()[14..21]
   expect screen.has_line(wording.verdict(fitted)) and not screen.shows("…")
 
@@ -878,14 +906,14 @@ test "starting goals that overrun are shown, and are too long" {
 }
 
 test "the rest are fitted when a filter is unreachable" {
-  screen = after("{right}5\rf")
+  screen = opening().set(:neighbor(:r), "5").then("f")
   expect screen.shows_all(["UNREACHABLE: overloads the detector", "S/N 1 can't be reached in r."])
   expect screen.working_goals() == [28, 20]
   expect screen.has_line("INCOMPLETE: r unreachable. The rest fits: 2:59:26 of 3:00:00.")
 }
 
 test "a goal that no award could buy is lowered, or is unreachable if it's held" {
-  screen = after("{right}{right}250\rf")
+  screen = opening().set(:goal(:r), "250").then("f")
   expect screen.working_goals() == [8, 35, 6]
   expect screen.shows("REDUCED: g, r, i lowered. Takes 2:59:09")
   expect screen.then("r").shows_all(["No award could buy S/N 250 in r.", "Flat-field errors keep"])
@@ -897,7 +925,7 @@ test "a goal that no award could buy is lowered, or is unreachable if it's held"
 }
 
 test "f and h are letters in the name, and a hold matters only in a row and while fitting" {
-  expect after("{to_name}fh\r").state.form == Form { name: "fh" }
+  expect opening().set(:name, "fh").state.form == Form { name: "fh" }
 
   at_moon = opening().go_to(:moon)
   expect at_moon.then("h").state == at_moon.state
@@ -929,8 +957,13 @@ test "9 s is lengthened, and 10 s and 11 s are left alone" {
   expect after("{target}\r").shows(exposures)
 }
 
+// Both stars are in r.
+fn with_bright_target_beside(neighbor: Str) -> Screen {
+  opening().set(:target(:r), "19").set(:neighbor(:r), neighbor)
+}
+
 test "a bright neighbor keeps exposures short, and the noise panel gives the limit" {
-  expect after("19\t13\r").shows_all([" 4 × 5 s", "Safe up to  5 s"])
+  expect with_bright_target_beside("13").shows_all([" 4 × 5 s", "Safe up to  5 s"])
 }
 
 fn with_bright_targets() -> Screen {
@@ -969,7 +1002,7 @@ fn Screen.warned(self) -> List<Text> {
 }
 
 test "frames that have to stay under 10 s get a warning, and the noise panel loses nothing" {
-  screen = after("19\t11.3\r")
+  screen = with_bright_target_beside("11.3")
   expect screen.shows_all([" 4 × 1 s", "FITS: takes 1:40:09"])
   expect screen.warned() == ["r"] and screen.printed().lines().has(uneven_in_r)
   expect screen.then("r").shows(uneven_in_r)
@@ -981,25 +1014,27 @@ test "frames that have to stay under 10 s get a warning, and the noise panel los
     │ readout      ██████████··········  52%  Safe up to  1 s: may be unevenly lit │
     │ flat field   ····················   2%  Pattern     1 cycle                  │
     """
-  expect screen.then(up).shows("Noise in g") and not screen.then(up).shows("uneven")
+
+  other = screen.go_to(:target(:g))
+  expect other.shows("Noise in g") and not other.shows("uneven")
 }
 
 test "9 s gets the warnings, and 10 s and an unreachable filter don't" {
   (neighbor, outcome, is_warned) =
     each(("13.65", " 4 × 9 s", true), ("13.7", " 4 × 10 s", false), ("5", "UNREACHABLE", false))
 
-  screen = after("19\t{neighbor}\r")
+  screen = with_bright_target_beside(neighbor)
   expect screen.shows(outcome) and screen.shows("uneven") == is_warned
   expect screen.printed().contains("uneven") == is_warned
   expect screen.then("r").shows("uneven") == is_warned
 }
 
 test "a fitted plan gets the warnings too, and each short filter gets its own" {
-  fitted = after("19\t13\rf")
+  fitted = with_bright_target_beside("13").then("f")
   expect fitted.shows_all(["→ 82 │    4 × 5 s", "may be unevenly lit", "FITS: takes 2:58:53"])
   expect fitted.warned() == ["r"]
 
-  both = after("19\t13\r").set(:target(:i), "19").set(:neighbor(:i), "13")
+  both = with_bright_target_beside("13").set(:target(:i), "19").set(:neighbor(:i), "13")
   expect both.shows_all([" 4 × 5 s", " 4 × 6 s", "FITS: takes 1:08:09"])
   expect both.warned() == ["r", "i"]
 }
