@@ -57,7 +57,7 @@ test "the fit is what the rules give, one step at a time" (sample: Sample) {
   expect working_form(entered) == slowly_fitted(entered)
 }
 
-test "so it is when every step is a tie" {
+test "the fit is what the rules give when every step is a tie" {
   awarded = instrument.Hundredths.units(each(50..70))
   entered = Form { awarded, is_fitting: true, bands: [Band { target: 23, neighbor: none }; 5] }
   expect working_form(entered) == slowly_fitted(entered)

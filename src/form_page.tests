@@ -1,5 +1,5 @@
 // What the form shows of each field and each filter's plan.
-import ./keyboard { delete, up }
+import ./keyboard { delete }
 import ./samples { Sample }
 import ./screen { after, opening }
 

@@ -125,7 +125,7 @@ test "anywhere, an Esc that arrives with the next key does what the two do apart
   }
 }
 
-test "so does one that arrives with keys that could begin a terminal's reply" {
+test "an Esc with keys that could begin a terminal's reply does what they do apart" {
   keys = each("P1", "]1.5", "_G", "P12{backspace.repeat(3)}4", "]1é f", "]1{escape}", "]1r", "]1q ")
   expect_as_if_apart(each(Place.all), keys)
 }

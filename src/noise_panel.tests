@@ -1,7 +1,7 @@
 // The noise panel's figures, and which filter they're for.
 import ./fields { Field }
 import ./form { Band, Sky }
-import ./keyboard { delete, escape, up }
+import ./keyboard { delete, escape }
 import ./samples { Sample }
 import ./saturation
 import ./screen { opening }

@@ -1,7 +1,7 @@
 // Lengthening short exposures, and warning of those that have to stay short, as they're shown.
 import ./form { Form }
 import ./instrument { Filter }
-import ./keyboard { down, up }
+import ./keyboard { down }
 import ./samples { Sample }
 import ./screen { Screen, after, opening }
 

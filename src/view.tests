@@ -1,10 +1,9 @@
+// The screen at each size, and the pages of the request and the tables.
 import ./form { Band, Form, Sky }
-import ./instrument { Filter, Hundredths }
-import ./keyboard {
-  back_tab, backspace, ctrl_a, ctrl_h, delete, down, escape, home, left, pasted, right, up,
-}
+import ./instrument { Hundredths }
+import ./keyboard { delete, down }
 import ./samples { Sample }
-import ./screen { Screen, after, opening }
+import ./screen { after, opening }
 
 test "a short screen drops the noise panel, and a tiny one asks for room" {
   short = opening(size: (80, 17))
@@ -30,7 +29,7 @@ test "what's being typed waits while the screen is too small" {
 
 test "a screen that's too small still has the other pages, and q" {
   expect after("r", size: (79, 16)).shows("EXPOSURE REQUEST")
-    and after("q", size: (79, 16)).has_quit
+  expect after("q", size: (79, 16)).has_quit
 }
 
 test "any form can be drawn at any size" (asked: Form, columns: u8, rows: u8) {
@@ -90,7 +89,7 @@ test "each filter's row is one line of the request's page" (sample: Sample) {
 // The figures are widest in the softest, brightest sky, with a goal just under the flat field's
 // ceiling. A pixel's limit, in the widest circle and the most exposures, keeps the noise to seven
 // digits and the signal to ten, which makes a row of 77.
-test "so is a row with the widest figures" {
+test "a row with the widest figures is still one line of the request's page" {
   sky = Sky { seeing_from: 5, seeing_to: 5, moon: :bright }
   var widest = 0
   for tenths in 160..=190 {
@@ -101,12 +100,6 @@ test "so is a row with the widest figures" {
   }
 
   expect widest == 77
-}
-
-test "the instrument's tables fit on a standard screen" {
-  screen = after("t")
-  expect screen.shows("90,000 e-") and screen.shows("8 s after each exposure, except in a stare")
-  expect screen.has_line("short ones are lengthened to 10 s, or as far as is safe")
 }
 
 test "while fitting, the widest figures still fit the form and the request's page" {
@@ -120,4 +113,10 @@ test "while fitting, the widest figures still fit the form and the request's pag
 
   expect not after("f", asked).shows("…")
   _ = expect_whole_rows(Form { ..asked, is_fitting: true })
+}
+
+test "the instrument's tables fit on a standard screen" {
+  screen = after("t")
+  expect screen.shows("90,000 e-") and screen.shows("8 s after each exposure, except in a stare")
+  expect screen.has_line("short ones are lengthened to 10 s, or as far as is safe")
 }
