@@ -84,3 +84,31 @@ test "a hold lasts until it's let go, and counts as changing its filter" {
   expect opening().go_to(:target(:i)).then(each("h", "hh")).go_to(:name).shows("Noise in i")
   expect opening().go_to(:target(:i)).then("f").go_to(:name).shows("Noise in r")
 }
+
+test "five filters that are too long as entered are fitted around one that's held" {
+  all_five = opening().go_to(:wanted(:u)).then(" ").go_to(:wanted(:z)).then(" ")
+  expect all_five.shows_all([" 8 × 815 s", " 28 × 71 s", "TOO LONG: takes 5:22:31"])
+  expect all_five.go_to(:goal(:u)).shows("≥ 3.7 arcsec") and all_five.shows("≥ 3.2 arcsec")
+  expect all_five.state.request.steps().size == 11
+
+  fitted = all_five.hold(:u).then("f")
+  expect fitted.working_goals() == [5, 10, 10, 7, 5]
+  expect fitted.shows("REDUCED: g, r, i, z lowered. Takes 2:59:35")
+}
+
+test "below its verdict, a request gives what's unreachable, then lowered, then unevenly lit" {
+  screen = opening()
+    .set(:awarded, "0.5")
+    .set(:neighbor(:g), "5")
+    .set(:target(:r), "19")
+    .set(:neighbor(:r), "11.3")
+    .hold(:r)
+    .then("f")
+  expect screen.printed().contains("""
+    INCOMPLETE: g unreachable. The rest, reduced: 0:26:46 of 0:30:00.
+    S/N 1 can't be reached in g, so it's left out.
+      The neighbor overloads the detector even in 1 s, the shortest exposure.
+    The goal in i was lowered from 15 to 10.
+    Frames in r may be unevenly lit: the detector's limit keeps them under 10 s.
+    """)
+}

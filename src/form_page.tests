@@ -37,6 +37,21 @@ test "the plan follows each change" {
   expect after("25\r").shows("TOO LONG")
 }
 
+test "cloud takes more exposures, and changes neither what's safe nor the clear distance" {
+  screen = opening().set(:cloud, "0.5")
+  expect screen.shows_all(["60 × 85 s", "84 × 40 s", "60 × 40 s", "TOO LONG: takes 5:57:45"])
+  expect screen.shows_all(["Noise in r", "Safe up to  41 s", "≥ 3.5 arcsec"])
+}
+
+test "the ends of each range may be entered in either order" {
+  screen = opening()
+    .set(:seeing_from, "1.1")
+    .set(:seeing_to, "0.7")
+    .set(:airmass_from, "1.5")
+    .set(:airmass_to, "1.1")
+  expect screen.state.form != Form {} and screen.printed() == opening().printed()
+}
+
 fn expected_outcome(asked: Form, filter: Filter) -> Text {
   match plan.choose(asked, filter) {
     :exposures(taken) => {

@@ -14,6 +14,9 @@ pub const backspace = "\x7f"
 pub const ctrl_a = "\x01"
 pub const ctrl_c = "\x03"
 pub const ctrl_h = "\x08"
+pub const ctrl_j = "\x0a"
+pub const ctrl_u = "\x15"
+pub const ctrl_w = "\x17"
 
 // Some terminals send their arrows this way.
 pub const application_down = "\x1bOB"

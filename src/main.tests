@@ -54,6 +54,11 @@ test "it says so if there's no terminal" {
   expect main() == 1 and Log.lines.any(line => line.contains("can't use the terminal"))
 }
 
+test "an operand is refused, and no request is printed" {
+  Env.arguments = ["x"]
+  expect main() == 2 and not Stdout.out.contains("EXPOSURE REQUEST")
+}
+
 // The keys that reach a field from the opening screen.
 fn go_to(field: Field) -> Text { keyboard.arrows(App.new().field, field) }
 
@@ -128,6 +133,19 @@ test "anywhere, an Esc that arrives with the next key does what the two do apart
 test "an Esc with keys that could begin a terminal's reply does what they do apart" {
   keys = each("P1", "]1.5", "_G", "P12{backspace.repeat(3)}4", "]1é f", "]1{escape}", "]1r", "]1q ")
   expect_as_if_apart(each(Place.all), keys)
+}
+
+test "commands work among keys that could begin a terminal's reply" {
+  opening_request = printed_after([])
+  expect printed_after([go_to(:moon), "{escape}P1t", escape]) == opening_request
+  expect Stdout.out.contains("Zero point")
+  expect printed_after([go_to(:moon), "{escape}]1f"]).contains("FITS: takes 2:57:13")
+}
+
+test "a form that's out of sight isn't fitted by keys that could begin a terminal's reply" {
+  opening_request = printed_after([])
+  Terminal.columns = 79
+  expect printed_after(["{escape}]1fq", "rf"]) == opening_request
 }
 
 test "a terminal's reply isn't typing" {

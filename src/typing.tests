@@ -2,7 +2,10 @@
 import unicode
 import ./fields { Field }
 import ./form { Form }
-import ./keyboard { backspace, ctrl_a, ctrl_h, delete, down, escape, home, left, pasted, right, up }
+import ./keyboard {
+  backspace, ctrl_a, ctrl_h, ctrl_j, ctrl_u, ctrl_w, delete, down, escape, home, left, pasted,
+  right, up,
+}
 import ./samples { Sample }
 import ./screen { Screen, after, opening }
 
@@ -52,6 +55,16 @@ test "Enter and Backspace edit the value that's there" {
   expect after("{backspace}7\r").selection() == "23.57"
 }
 
+test "Enter steps a choice" {
+  screen = opening().go_to(:pattern).then("\r")
+  expect screen.selection() == "dice"
+  expect screen.shows_all(["25 × 82 s", "35 × 39 s", "25 × 39 s", "FITS: takes 2:30:45"])
+}
+
+test "Ctrl-U, Ctrl-W and Ctrl-J are ignored while typing" {
+  expect after("2{each(ctrl_u, ctrl_w, ctrl_j)}1").selection() == "21_"
+}
+
 test "Backspace works on a terminal that sends it as Ctrl-H" {
   awarded = opening().set(:awarded, "2{ctrl_h}1")
   expect awarded.selection() == "1.00"
@@ -64,6 +77,11 @@ test "Delete removes a neighbor, but not a target" {
   removed = opening().go_to(:neighbor(:r)).then(delete)
   expect removed.state.form.band(:r).neighbor is none and removed.selection() == "none"
   expect after(delete).shows("Refused") and after(delete).state.form == Form {}
+}
+
+test "a blank that's pasted removes a neighbor" {
+  screen = opening().set(:neighbor(:r), pasted("  "))
+  expect screen.selection() == "none" and screen.shows("4 × 317 s")
 }
 
 test "Delete in the middle of an edit only empties what's being typed" {

@@ -6,7 +6,7 @@ import ./samples { Sample }
 import ./screen { after, opening }
 
 test "a short screen drops the noise panel, and a tiny one asks for room" {
-  short = opening(size: (80, 17))
+  short = opening(size: (80, each(17, 23)))
   expect short.shows("36 × 38 s") and short.shows("FITS") and not short.shows("Noise in")
   expect opening(size: each((80, 16), (79, 24))).shows("at least 80 by 17")
 }
