@@ -39,6 +39,13 @@ test "Tab reaches every field, and each has its value and its whole hint on the 
   }
 }
 
+test "the bottom line lists just the commands that work" {
+  expect after("r").has_line("Arrows scroll f fit escape form t tables q print and quit")
+  expect after("t").has_line("Arrows scroll escape form r request q print and quit")
+  expect after("2").has_line("Enter accept Esc cancel Tab or arrows accept and move")
+  expect opening(size: (79, 24)).has_line("r request t tables q print and quit")
+}
+
 test "letters in a name aren't commands" {
   screen = opening().set(:name, "quasar Ω-1")
   expect screen.state.form.name == "quasar Ω-1" and not screen.has_quit

@@ -6,7 +6,7 @@ import ./app { App }
 import ./form_page
 import ./handbook
 import ./instrument
-import ./keys
+import ./keys { Command }
 import ./report
 import ./request { Request, Verdict }
 import ./wording
@@ -16,23 +16,44 @@ const rows_needed = form_page.rows_needed + footer_rows
 
 // This runs several times for each key, so the state changes only inside a handler.
 pub fn show(edit state: App) {
-  ui.intercept_keys(event => {
-    keys.settle_step(edit state, event)
-    false
-  })
-
   ui.with_size((columns, rows) => show_at_size(edit state, columns, rows))
 }
 
 fn show_at_size(edit state: App, columns: Size, rows: Size) {
   has_room = columns >= form_page.columns_needed and rows >= rows_needed
+  take_keys(edit state, has_room)
   match state.page {
-    :form if has_room => show_form(edit state, rows - footer_rows)
+    :form if has_room => show_form(state, rows - footer_rows)
     :form => ask_for_room(state)
     :request => show_text("Request for the operator", report.text(state.request), columns)
     :tables => show_text(instrument.title, handbook.text(), columns)
   }
 
+  show_keys(state, has_room)
+}
+
+// What the library mistakes for a terminal's reply isn't a key to it, and reaches only `on_event`.
+fn take_keys(edit state: App, has_room: Bool) {
+  ui.intercept_keys(event => press_each(edit state, [event], has_room))
+  ui.on_event(event => press_each(edit state, keys.mistaken_for_reply(event), has_room))
+}
+
+// Returns whether any of the keys was taken.
+fn press_each(edit state: App, typed: [tui.Event], has_room: Bool) -> Bool {
+  var is_taken = false
+  for event in typed {
+    response = keys.press(edit state, event, has_room)
+    if response is not :ignored { is_taken = true }
+    if response is :quit {
+      ui.quit()
+      break
+    }
+  }
+
+  is_taken
+}
+
+fn show_keys(state: App, has_room: Bool) {
   ui.row(gap: 2, () => {
     if state.page is not :form or has_room {
       help = if state.page is :form { keys.help(state) } else { "Arrows scroll" }
@@ -42,32 +63,10 @@ fn show_at_size(edit state: App, columns: Size, rows: Size) {
     ui.key_help()
   })
 
-  if commands(edit state, has_room, (key, help) => ui.is_pressed(key, help: help)) { ui.quit() }
-  ui.on_event(event => {
-    typed = keys.mistaken_for_reply(event)
-    press_each(edit state, typed, has_room)
-    not typed.is_empty()
-  })
-}
-
-// Offers each key to the same handlers, in the same order, as if it had arrived by itself.
-fn press_each(edit state: App, typed: [tui.Event], has_room: Bool) {
-  for event in typed {
-    keys.settle_step(edit state, event)
-    if state.page is :form and has_room and keys.edit_form(edit state, event) { continue }
-    if commands(edit state, has_room, (key, _) => event == :key(key, :plain)) { return ui.quit() }
+  // This only puts each command in `key_help`, since `take_keys` has already taken its key.
+  for command in Command.all {
+    if command.is_available(state, has_room) { _ = ui.is_pressed(command.key, help: command.help) }
   }
-}
-
-// `is_pressed` is given each key that's a command just now, with its help. Returns true to quit.
-fn commands(edit state: App, has_room: Bool, is_pressed: fn(tui.Key, Str) -> Bool) -> Bool {
-  if state.page is :form and keys.takes_letters(state) { return false }
-  shows_goals = state.page is :request or (state.page is :form and has_room)
-  if shows_goals and is_pressed(:char('f'), "fit") { state.toggle_fitting() }
-  if state.page is not :form and is_pressed(:escape, "form") { state.page = :form }
-  if state.page is not :request and is_pressed(:char('r'), "request") { state.page = :request }
-  if state.page is not :tables and is_pressed(:char('t'), "tables") { state.page = :tables }
-  is_pressed(:char('q'), "print and quit")
 }
 
 // The margins give way to a line that needs their room, as a filter's row with large figures does.
@@ -82,9 +81,7 @@ fn show_text(title: Str, text: Str, columns: Size) {
   )
 }
 
-// The keys are taken here, so that they can edit only a form that's in sight.
-fn show_form(edit state: App, rows: Int) {
-  ui.intercept_keys(event => keys.edit_form(edit state, event))
+fn show_form(state: App, rows: Int) {
   ui.column(height: :fill, () => form_page.show(state, rows))
   verdict(state.request)
   hint(state)
