@@ -105,7 +105,11 @@ pub fn App.enter(edit self) {
   }
 }
 
-pub fn App.cancel(edit self) {
+// What was typed never reached the form, so there's nothing to undo.
+pub fn App.cancel(edit self) { @end_typing() }
+
+// Forgets the draft, along with any refusal and any sign that could have begun it.
+fn App.end_typing(edit self) {
   @keep_step()
   @draft = none
   @is_refused = false
@@ -163,7 +167,7 @@ fn App.accept(edit self) -> Bool {
     if @is_refused { return false }
   }
 
-  @cancel()
+  @end_typing()
   true
 }
 
