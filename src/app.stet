@@ -25,11 +25,11 @@ pub type Move = up | down | left | right | next | previous
 pub type Page = form | request | tables
 
 // A step whose key may turn out to be a number's sign, with what it takes to undo it.
-type SignStep { sign: Text, form: Form, last_changed: Filter }
+type SignStep { sign: Text, entered: Form, last_changed: Filter }
 
 pub type App {
   pub page: Page = :form,
-  pub readonly form: Form,
+  pub readonly entered: Form,
   // This is kept, since the screen is drawn several times for each key and a fit takes a while.
   pub readonly request: Request,
   pub readonly field: Field = :target(:r),
@@ -43,14 +43,14 @@ pub type App {
   sign_step: SignStep? = none,
 }
   // The request follows every edit.
-  claim @request.entered == @form
+  claim @request.entered == @entered
 
-pub fn App.new(form: Form = Form {}) -> App { App { form, request: Request(form) } }
+pub fn App.new(entered: Form = Form {}) -> App { App { entered, request: Request(entered) } }
 
-fn App.set_form(edit self, take form: Form) {
-  if form == @form { return }
+fn App.set_entered(edit self, take form: Form) {
+  if form == @entered { return }
   @request = Request(form)
-  @form = form
+  @entered = form
 }
 
 // The filter whose noise is shown.
@@ -58,14 +58,14 @@ pub fn App.watched_filter(self) -> Filter? {
   // Away from the filters' rows, it's one that's wanted, if any is.
   claim if @field.filter() is none {
     match result {
-      some(filter) => @form.band(filter).is_wanted
-      none => every filter in Filter.all { not @form.band(filter).is_wanted }
+      some(filter) => @entered.band(filter).is_wanted
+      none => every filter in Filter.all { not @entered.band(filter).is_wanted }
     }
   }
 
   if @field.filter() is some(filter) { return filter }
-  if @form.band(@last_changed).is_wanted { return @last_changed }
-  Filter.all.first_where(filter => @form.band(filter).is_wanted)
+  if @entered.band(@last_changed).is_wanted { return @last_changed }
+  Filter.all.first_where(filter => @entered.band(filter).is_wanted)
 }
 
 // The first thing that's typed replaces the field's value. If a sign has just stepped that value,
@@ -73,7 +73,7 @@ pub fn App.watched_filter(self) -> Filter? {
 pub fn App.type_text(edit self, text: Str) {
   if @field.kind() is :choice { return }
   if @sign_step.take() is some(step) {
-    @set_form(step.form)
+    @set_entered(step.entered)
     @last_changed = step.last_changed
     @draft = step.sign
   }
@@ -89,7 +89,7 @@ pub fn App.type_text(edit self, text: Str) {
 
 pub fn App.erase_last(edit self) {
   if @field.kind() is :choice { return }
-  typed = @draft else @field.value(@form)
+  typed = @draft else @field.value(@entered)
   @draft = unicode.first_graphemes(typed, max(unicode.grapheme_count(typed) - 1, 0))
   @is_refused = false
 }
@@ -101,7 +101,7 @@ pub fn App.enter(edit self) {
   } else if @field.kind() is :choice {
     @nudge(:up)
   } else {
-    @type_text(@field.value(@form))
+    @type_text(@field.value(@entered))
   }
 }
 
@@ -133,7 +133,7 @@ pub fn App.nudge(edit self, direction: Direction) {
 pub fn App.nudge_by_sign(edit self, direction: Direction) {
   if @field.kind() is :number {
     sign = if direction is :up { "+" } else { "-" }
-    @sign_step = SignStep { sign, form: @form, last_changed: @last_changed }
+    @sign_step = SignStep { sign, entered: @entered, last_changed: @last_changed }
   }
 
   @nudge(direction)
@@ -143,7 +143,7 @@ pub fn App.nudge_by_sign(edit self, direction: Direction) {
 pub fn App.keep_step(edit self) { @sign_step = none }
 
 pub fn App.toggle_fitting(edit self) {
-  @set_form(Form { ..@form, is_fitting: not @form.is_fitting })
+  @set_entered(Form { ..@entered, is_fitting: not @entered.is_fitting })
 }
 
 // Holds the goal in the cursor's row, or lets it go. In the upper fields there's none.
@@ -173,14 +173,14 @@ fn App.accept(edit self) -> Bool {
 
 // Tries an edit of the cursor's field, and notes whether it was refused or changed a filter.
 fn App.change(edit self, attempt: fn(Field, edit Form) fails Refused) {
-  var changed = @form
+  var changed = @entered
   attempt(@field, edit changed) catch _ {
     @is_refused = true
     return
   }
 
-  if changed != @form and @field.filter() is some(filter) { @last_changed = filter }
-  @set_form(changed)
+  if changed != @entered and @field.filter() is some(filter) { @last_changed = filter }
+  @set_entered(changed)
   @is_refused = false
 }
 

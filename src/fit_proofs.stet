@@ -7,11 +7,11 @@ pub proof fn overruns_only_at_the_start(entered: Form, filter: Filter) {
 
   spec fitted = Request(entered)
   claim if fitted.total_seconds() * 100 > entered.awarded.units * 3600 {
-    fitted.form.band(filter).goal == starting_goal(entered.band(filter))
+    fitted.working.band(filter).goal == starting_goal(entered.band(filter))
   }
 
   total_is_the_prices(entered, fitted)
-  shares_add_up(entered, share_out(entered), fitted.form, filter)
+  shares_add_up(entered, share_out(entered), fitted.working, filter)
 }
 
 // If the working goals were entered with one that isn't held raised by 1, that one would be
@@ -23,7 +23,7 @@ pub proof fn no_goal_could_be_raised(entered: Form, filter: Filter, raised: Form
 
   require differs_only_in_goals(raised, Form { ..entered, is_fitting: false })
   require every other in Filter.all {
-    raised.band(other).goal == fitted.form.band(other).goal + if other == filter { 1 } else { 0 }
+    raised.band(other).goal == fitted.working.band(other).goal + if other == filter { 1 } else { 0 }
   }
 
   claim not plan.is_reachable(raised, filter)
@@ -42,13 +42,13 @@ pub proof fn lowers_nothing_that_fits(entered: Form, filter: Filter) {
 
   require as_entered.verdict() is :fits
 
-  claim Request(entered).form.band(filter).goal >= entered.band(filter).goal
+  claim Request(entered).working.band(filter).goal >= entered.band(filter).goal
 
   total_is_the_prices(entered, as_entered)
   prove every other in Filter.all {
     if entered.band(other).is_wanted { cost(entered, other, entered.band(other).goal) > 0 }
   } by {
-    price_is_the_plans(entered, as_entered.form, other)
+    price_is_the_plans(entered, as_entered.working, other)
   }
 
   prove is_affordable(entered)
@@ -58,7 +58,7 @@ pub proof fn lowers_nothing_that_fits(entered: Form, filter: Filter) {
 pub proof fn leaves_out_only_at_the_start(entered: Form, filter: Filter) {
   require entered.is_fitting and entered.band(filter).is_wanted
 
-  spec working = Request(entered).form
+  spec working = Request(entered).working
   claim plan.is_reachable(working, filter)
     or working.band(filter).goal == starting_goal(entered.band(filter))
 
@@ -164,20 +164,20 @@ proof fn price_is_the_plans(entered: Form, working: Form, filter: Filter) {
 }
 
 proof fn total_is_the_prices(entered: Form, planned: Request) {
-  require differs_only_in_goals(planned.form, Form {
+  require differs_only_in_goals(planned.working, Form {
     ..entered,
-    is_fitting: planned.form.is_fitting,
+    is_fitting: planned.working.is_fitting,
   })
 
-  claim planned.total_seconds() == total_for(entered, planned.form)
+  claim planned.total_seconds() == total_for(entered, planned.working)
     or (planned.runs.is_empty()
-      and total_for(entered, planned.form) == instrument.acquisition_seconds)
+      and total_for(entered, planned.working) == instrument.acquisition_seconds)
 
   prove every filter in Filter.all {
-    cost(entered, filter, planned.form.band(filter).goal)
-      == request.time_for_filter(planned.form, filter)
+    cost(entered, filter, planned.working.band(filter).goal)
+      == request.time_for_filter(planned.working, filter)
   } by {
-    price_is_the_plans(entered, planned.form, filter)
+    price_is_the_plans(entered, planned.working, filter)
   }
 }
 

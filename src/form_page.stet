@@ -23,14 +23,14 @@ pub fn show(state: App, rows: Int) {
     ui.panel("Expected sky", width: :fill, padding: (1, 0), () => sky(state))
   })
 
-  ui.panel(filters_title(state.form), padding: (1, 0), () => filters(state))
+  ui.panel(filters_title(state.entered), padding: (1, 0), () => filters(state))
   if rows >= rows_needed + noise_panel.height {
-    noise_panel.show(state.request.form, state.watched_filter())
+    noise_panel.show(state.request.working, state.watched_filter())
   }
 }
 
 fn observation(state: App) {
-  asked = state.form
+  asked = state.entered
   readout = "  {asked.readout.seconds} s, noise {asked.readout.noise} e-"
   points = asked.pattern.points.with_noun("point", "points")
   line([plain("Target  "), cell(state, :name, 28)])
@@ -66,7 +66,7 @@ fn filters_title(entered: Form) -> Text {
 }
 
 fn filters(state: App) {
-  fit = if state.form.is_fitting { "Fit" } else { "   " }
+  fit = if state.entered.is_fitting { "Fit" } else { "   " }
   line([note("   Use  Target  Neighbor Goal    {fit}│  Exposures   S/N      Time  Main noise")])
   for filter in Filter.all {
     line([
@@ -77,7 +77,7 @@ fn filters(state: App) {
       cell(state, :goal(filter), 7),
       working_goal(state.request, filter),
       note("│"),
-      outcome(state.request.form, filter),
+      outcome(state.request.working, filter),
     ])
   }
 }
@@ -86,7 +86,7 @@ fn filters(state: App) {
 fn working_goal(planned: Request, filter: Filter) -> Run {
   is_held = planned.entered.band(filter).is_held
   is_fitted = planned.entered.is_fitting and planned.runs.any(run => run.filter == filter)
-  goal = planned.form.band(filter).goal
+  goal = planned.working.band(filter).goal
   text = match (is_fitted, is_held) {
     (true, true) => "= {goal}"
     (true, false) => "→ {goal}"
@@ -123,11 +123,11 @@ fn outcome(asked: Form, filter: Filter) -> Run {
 // A field, with a space on each side.
 fn cell(state: App, field: Field, width: Int) -> Run {
   is_selected = field == state.field
-  is_unused = field.filter() is some(filter) and not state.form.band(filter).is_wanted
+  is_unused = field.filter() is some(filter) and not state.entered.band(filter).is_wanted
   content = if is_selected and state.draft is some(typed) {
     "{typed}_"
   } else {
-    value = field.value(state.form)
+    value = field.value(state.entered)
     if value.is_empty() { "none" } else { value }
   }
 
@@ -142,6 +142,6 @@ fn cell(state: App, field: Field, width: Int) -> Run {
   Run { text: " {unicode.pad_end(kept, width - 2)} ", style }
 }
 
-fn line(take runs: List<Run>) { ui.styled_text(runs, wraps: false) }
+fn line(take pieces: List<Run>) { ui.styled_text(pieces, wraps: false) }
 fn plain(text: Str) -> Run { Run { text } }
 fn note(text: Str) -> Run { Run { text, style: muted } }

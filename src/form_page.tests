@@ -49,7 +49,7 @@ test "the ends of each range may be entered in either order" {
     .set(:seeing_to, "0.7")
     .set(:airmass_from, "1.5")
     .set(:airmass_to, "1.1")
-  expect screen.state.form != Form {} and screen.printed() == opening().printed()
+  expect screen.state.entered != Form {} and screen.printed() == opening().printed()
 }
 
 fn expected_outcome(asked: Form, filter: Filter) -> Text {
@@ -136,15 +136,16 @@ test "while fitting, a row has both goals, and its plan and noise panel are the 
 ) {
   screen = after("f", sample.form()).go_to(:target(filter))
   fitted = Request(sample.fitting_form())
-  by_hand = opening(Form { ..fitted.form, is_fitting: false }).go_to(:target(filter))
+  by_hand = opening(Form { ..fitted.working, is_fitting: false }).go_to(:target(filter))
   expect screen.frame.text().lines()[14..21] == by_hand.frame.text().lines()[14..21]
   expect screen.has_line(wording.verdict(fitted)) and not screen.shows("…")
 
   for run in fitted.runs {
     band = fitted.entered.band(run.filter)
     neighbor = band.neighbor.map(star => "{star}") else "none"
-    goals = "{band.goal} {if band.is_held { "=" } else { "→" }} {fitted.form.band(run.filter).goal}"
-    outcome = expected_outcome(fitted.form, run.filter)
+    goals =
+      "{band.goal} {if band.is_held { "=" } else { "→" }} {fitted.working.band(run.filter).goal}"
+    outcome = expected_outcome(fitted.working, run.filter)
     expect screen.has_line("{run.filter.name} yes {band.target} {neighbor} {goals} {outcome}")
   }
 }

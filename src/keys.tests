@@ -35,7 +35,7 @@ test "Tab reaches every field, and each has its value and its whole hint on the 
   for presses, field in app.layout.flat_map(row => row) {
     screen = opening().go_to(:name).then("\t".repeat(presses) + delete)
     expect screen.state.field == field and screen.shows(field.hint())
-    expect screen.selection().contains(field.value(screen.state.form))
+    expect screen.selection().contains(field.value(screen.state.entered))
   }
 }
 
@@ -48,16 +48,16 @@ test "the bottom line lists just the commands that work" {
 
 test "letters in a name aren't commands" {
   screen = opening().set(:name, "quasar Ω-1")
-  expect screen.state.form.name == "quasar Ω-1" and not screen.has_quit
+  expect screen.state.entered.name == "quasar Ω-1" and not screen.has_quit
   expect after("q").has_quit
 }
 
 test "f and h are letters while a number is being typed" {
-  expect after("2fh").selection() == "2fh_" and after("2fh").state.form == Form {}
+  expect after("2fh").selection() == "2fh_" and after("2fh").state.entered == Form {}
 }
 
 test "f and h are letters in the name, and a hold matters only in a row and while fitting" {
-  expect opening().set(:name, "fh").state.form == Form { name: "fh" }
+  expect opening().set(:name, "fh").state.entered == Form { name: "fh" }
 
   at_moon = opening().go_to(:moon)
   expect at_moon.then("h").state == at_moon.state
@@ -67,7 +67,8 @@ test "f and h are letters in the name, and a hold matters only in a row and whil
 test "f works on the form and the request's page, where its effect can be seen" {
   expect after("f").shows("Fitting is on") and after("ff").state == opening().state
   expect after("rf").shows("The goals were fitted") and not after("frf").shows("fitted")
-  expect after("tf").state.form == Form {} and after("f", size: (79, 24)).state.form == Form {}
+  expect after("tf").state.entered == Form {}
+    and after("f", size: (79, 24)).state.entered == Form {}
   expect after("rf", size: (79, 16)).shows("The goals were fitted")
 }
 
@@ -76,10 +77,10 @@ test "h holds the goal from anywhere in a filter's row, and only there" {
     screen = opening().go_to(field).then("h")
     var expected = Form {}
     if field.filter() is some(filter) { expected.bands[Int(filter)].is_held = true }
-    expect screen.state.form == expected and screen.then("h").state.form == Form {}
+    expect screen.state.entered == expected and screen.then("h").state.entered == Form {}
   }
 
-  expect after(each("rh", "th")).state.form == Form {}
+  expect after(each("rh", "th")).state.entered == Form {}
 }
 
 test "other pages don't edit the form, and Esc goes back to it" {
@@ -113,7 +114,8 @@ fn keys_for(choices: [u8]) -> Text {
 }
 
 test "any run of keys leaves a request that can be shown" (choices: List<u8>) {
-  expect report.text(Request(after(keys_for(choices)).state.form)).starts_with("EXPOSURE REQUEST")
+  expect report.text(Request(after(keys_for(choices)).state.entered))
+    .starts_with("EXPOSURE REQUEST")
 }
 
 test "after any run of keys, Ctrl-H does just what Backspace does" (choices: List<u8>) {
@@ -124,7 +126,7 @@ test "after any run of keys, Ctrl-H does just what Backspace does" (choices: Lis
 test "keys change the form just when its fields are on the screen" (choices: [u8; 8]) {
   size = (each(79, 80), each(16, 17))
   if opening(size: size).shows("Neighbor") {
-    expect after("+", size: size).state.form != Form {}
+    expect after("+", size: size).state.entered != Form {}
   } else {
     state = after(keys_for(choices), size: size).state
     expect state.draft is none and state.field == App.new().field
@@ -138,6 +140,6 @@ test "keys change the form just when its fields are on the screen" (choices: [u8
       }
     }
 
-    expect state.form == Form { is_fitting }
+    expect state.entered == Form { is_fitting }
   }
 }

@@ -72,12 +72,12 @@ fn bar(budget: Budget, source: Source) {
   share = budget.share(source)
   filled = (share * F64(bar_width)).round().to_int(0, bar_width) else panic("a share is at most 1")
   style = if source == budget.dominant() { Style { color: :yellow, bold: true } } else { Style {} }
-  runs: List<Run> = [
+  pieces: List<Run> = [
     Run { text: source.title.pad_end(13) + "█".repeat(filled), style },
     Run { text: "·".repeat(bar_width - filled), style: Style { dim: true } },
     Run { text: "{(share * 100.0).to_fixed(0)}%".pad_start(5), style },
   ]
-  ui.styled_text(runs, wraps: false)
+  ui.styled_text(pieces, wraps: false)
 }
 
 fn explanation(asked: Form, filter: Filter, obstacle: Obstacle) {

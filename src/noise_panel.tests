@@ -123,15 +123,15 @@ test "in the upper fields, the noise panel is for the last filter changed, or th
     places: List<Field> = [:wanted(row), :target(row), :neighbor(row), :goal(row), :awarded]
     screen = screen.go_to(places[column])
     for key in action.keys.split(' ') {
-      before = screen.state.form
+      before = screen.state.entered
       screen = screen.then(key)
       last_changed = Filter.all.first_where(
-        filter => screen.state.form.band(filter) != before.band(filter)
+        filter => screen.state.entered.band(filter) != before.band(filter)
       ) else last_changed
     }
 
     screen = screen.go_to(:moon)
-    choices = Filter.all.filter(filter => screen.state.form.band(filter).is_wanted)
+    choices = Filter.all.filter(filter => screen.state.entered.band(filter).is_wanted)
     expect screen.shows(match choices {
       [] => "No filter is chosen."
       _ if choices.has(last_changed) => "Noise in {last_changed.name}"

@@ -10,14 +10,14 @@ import ./wording { clock }
 pub fn text(planned: Request) -> Text {
   var sections: List<Text> = [heading(planned)]
   if planned.entered.is_fitting { sections.push(fitted_goals(planned)) }
-  sections.push(setup(planned.form))
+  sections.push(setup(planned.working))
   if planned.verdict() is not :empty { sections.push(estimates(planned) + distances(planned)) }
   if not planned.runs.is_empty() { sections.append([sequence(planned), expenses(planned)]) }
   sections.join("\n")
 }
 
 fn heading(planned: Request) -> Text {
-  asked = planned.form
+  asked = planned.working
   name = if asked.name.is_empty() { "an unnamed target" } else { asked.name }
   var lines = "EXPOSURE REQUEST for {name}\n{instrument.title}\n\n{wording.verdict(planned)}\n"
   for refusal in planned.refusals {
@@ -43,7 +43,7 @@ fn uneven_warning(filter: Filter) -> Text {
 
 fn lowering(planned: Request, filter: Filter) -> Text {
   entered = planned.entered.band(filter).goal
-  working = planned.form.band(filter).goal
+  working = planned.working.band(filter).goal
   var lines = "The goal in {filter.name} was lowered from {entered} to {working}.\n"
   if plan.choose(planned.entered, filter) is :unreachable(obstacle) {
     lines.add("  No award could buy S/N {entered} in {filter.name}.\n")
@@ -63,7 +63,7 @@ fn fitted_goals(planned: Request) -> Text {
     var row: List<Text> = [
       run.filter.name,
       "{entered.goal}",
-      "{planned.form.band(run.filter).goal}",
+      "{planned.working.band(run.filter).goal}",
     ]
     if entered.is_held { row.push("held") }
     rows.push(row)
@@ -90,7 +90,7 @@ fn setup(asked: Form) -> Text {
 }
 
 fn estimates(planned: Request) -> Text {
-  asked = planned.form
+  asked = planned.working
   var rows: List<List<Text>> = [
     ["Filter", "Target", "Neighbor", "Goal", "S/N", "Signal", "Noise", "Peak", "Main noise"],
     ["", "mag", "mag", "", "", "e-", "e-"],
@@ -108,12 +108,12 @@ fn estimates(planned: Request) -> Text {
 fn outcome(planned: Request, filter: Filter) -> List<Text> {
   run = planned.runs.first_where(run => run.filter == filter)
     else return ["-", "-", "-", "-", "unreachable"]
-  budget = wording.budget(planned.form, filter, run.exposures)
+  budget = wording.budget(planned.working, filter, run.exposures)
   [
     wording.ratio(budget),
     budget.signal().to_fixed(0),
     budget.noise().to_fixed(0),
-    wording.peak(planned.form, filter, run.exposures),
+    wording.peak(planned.working, filter, run.exposures),
     budget.dominant().title,
   ]
 }
@@ -121,7 +121,7 @@ fn outcome(planned: Request, filter: Filter) -> List<Text> {
 fn distances(planned: Request) -> Text {
   var lines = ""
   for run in planned.runs {
-    distance = clearance.distance(planned.form, run.filter) else continue
+    distance = clearance.distance(planned.working, run.filter) else continue
     name = run.filter.name
     lines.add(
       "Clear distance in {name}: the S/N needs the neighbor at least {distance} arcsec away.\n"
@@ -138,7 +138,7 @@ fn sequence(planned: Request) -> Text {
       "{index + 1}",
       clock(start),
       clock(step.seconds),
-      instruction(planned.form, step.action),
+      instruction(planned.working, step.action),
     ])
     start += step.seconds
   }
@@ -167,6 +167,6 @@ fn expenses(planned: Request) -> Text {
   }
 
   rows.push(["Total", clock(planned.total_seconds())])
-  rows.push(["Awarded", clock(planned.form.awarded_seconds())])
+  rows.push(["Awarded", clock(planned.working.awarded_seconds())])
   unicode.format_table(rows, [:left, :right])
 }

@@ -2,7 +2,7 @@ import ./form { Band, Sky }
 import ./instrument { Pattern }
 import ./noise { Exposures }
 import ./plan
-import ./request { Run }
+import ./request { FilterRun }
 import ./samples { Sample }
 
 test "a whole request" {
@@ -197,7 +197,7 @@ type Operator {
   points: Int,
   // The filter that's in the beam.
   filter: Filter? = none,
-  taken: List<Run> = [],
+  taken: List<FilterRun> = [],
   // The seconds spent, under the titles that the request gives them.
   spent: Map<Text, Int> = Map(),
 }
@@ -237,7 +237,7 @@ fn Operator.expose(edit self, count: Int, seconds: Int) {
 
   expect point == 0
   filter = @filter else panic("no filter was changed to")
-  @taken.push(Run { filter, exposures: Exposures { seconds, count } })
+  @taken.push(FilterRun { filter, exposures: Exposures { seconds, count } })
 }
 
 test "an operator who follows the printed steps takes what was planned, on time" (sample: Sample) {
@@ -309,7 +309,7 @@ test "a fitted request says just what became of each planned filter's goal" (sam
   expect lines.has("The goals were fitted to the award.")
   for filter in Filter.all {
     (name, band) = (filter.name, entered.band(filter))
-    working = planned.form.band(filter).goal
+    working = planned.working.band(filter).goal
     is_planned = planned.runs.any(run => run.filter == filter)
     is_lowered = is_planned and working < band.goal
     mark = if band.is_held { " held" } else { "" }
@@ -331,7 +331,7 @@ fn from_the_setup(planned: Request) -> Text {
 test "the rest of a fitted request is what entering its working goals would give" (sample: Sample) {
   fitted = Request(sample.fitting_form())
   expect from_the_setup(fitted)
-    == from_the_setup(Request(Form { ..fitted.form, is_fitting: false }))
+    == from_the_setup(Request(Form { ..fitted.working, is_fitting: false }))
 }
 
 test "with fitting off, a hold changes nothing that's printed" (sample: Sample) {

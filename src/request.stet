@@ -6,7 +6,7 @@ import ./noise { Exposures }
 import ./plan { Obstacle }
 
 // The exposures through one filter.
-pub data Run { filter: Filter, exposures: Exposures }
+pub data FilterRun { filter: Filter, exposures: Exposures }
 
 // A filter that's wanted, and why its goal can't be reached.
 pub data Refusal { filter: Filter, obstacle: Obstacle }
@@ -14,43 +14,43 @@ pub data Refusal { filter: Filter, obstacle: Obstacle }
 pub type Request {
   pub readonly entered: Form,
   // What's planned for. While fitting, this has the working goals in place of those entered.
-  pub readonly form: Form,
-  pub readonly runs: List<Run>,
+  pub readonly working: Form,
+  pub readonly runs: List<FilterRun>,
   pub readonly refusals: List<Refusal>,
 }
   claim every run in @runs {
-    plan.would_do(@form, run.filter, run.exposures.seconds, run.exposures.count)
+    plan.would_do(@working, run.filter, run.exposures.seconds, run.exposures.count)
   }
 
   // Fitting changes nothing but the goals of filters that are wanted and not held.
-  claim fit.differs_only_in_goals(@form, @entered)
+  claim fit.differs_only_in_goals(@working, @entered)
   claim every filter in Filter.all {
     band = @entered.band(filter)
     if not @entered.is_fitting or not band.is_wanted or band.is_held {
-      @form.band(filter).goal == band.goal
+      @working.band(filter).goal == band.goal
     }
   }
 
-  claim every refusal in @refusals { not plan.is_reachable(@form, refusal.filter) }
+  claim every refusal in @refusals { not plan.is_reachable(@working, refusal.filter) }
 
   // Each filter that's wanted is run or refused, once, and no other is.
   claim every filter in Filter.all {
-    mentions(@runs, @refusals, filter) == if @form.band(filter).is_wanted { 1 } else { 0 }
+    mentions(@runs, @refusals, filter) == if @working.band(filter).is_wanted { 1 } else { 0 }
   }
 
   // The runs take as long as the chosen plans for the filters that are wanted.
-  claim @runs.sum(run => time_for_run(@form, run))
-    == Filter.all.sum(filter => time_for_filter(@form, filter))
+  claim @runs.sum(run => time_for_run(@working, run))
+    == Filter.all.sum(filter => time_for_filter(@working, filter))
 
   // The filters are run in their own order. The limit keeps sums of their times from overflowing.
   claim @runs.size <= Filter.all.size
   claim every at in 1..@runs.size { Int(@runs[at - 1].filter) < Int(@runs[at].filter) }
 
-spec fn mentions(runs: [Run], refusals: [Refusal], filter: Filter) -> Int {
+spec fn mentions(runs: [FilterRun], refusals: [Refusal], filter: Filter) -> Int {
   runs.count(run => run.filter == filter) + refusals.count(refusal => refusal.filter == filter)
 }
 
-pub type Action = acquire | change_filter(Filter) | expose(Run)
+pub type Action = acquire | change_filter(Filter) | expose(FilterRun)
 pub data Step { action: Action, seconds: u32 }
 
 // What the time is spent on.
@@ -66,50 +66,50 @@ pub type Verdict = empty | incomplete | too_long | reduced | fits
 
 pub fn Request.new(entered: Form) -> Request {
   claim never panics
-  claim identical(result.entered, entered) and identical(result.form, fit.working_form(entered))
-  claim if not entered.is_fitting { identical(result.form, entered) }
+  claim identical(result.entered, entered) and identical(result.working, fit.working_form(entered))
+  claim if not entered.is_fitting { identical(result.working, entered) }
   claim every run in result.runs {
-    plan.choose(result.form, run.filter) == :exposures(run.exposures)
+    plan.choose(result.working, run.filter) == :exposures(run.exposures)
   }
 
   claim every refusal in result.refusals {
-    plan.choose(result.form, refusal.filter) == :unreachable(refusal.obstacle)
+    plan.choose(result.working, refusal.filter) == :unreachable(refusal.obstacle)
   }
 
-  form = fit.working_form(entered)
-  var runs = List<Run>(), refusals = List<Refusal>()
+  working = fit.working_form(entered)
+  var runs = List<FilterRun>(), refusals = List<Refusal>()
   for done, filter in Filter.all {
     invariant every other in Filter.all {
       mentions(runs, refusals, other)
-        == if Int(other) < done and form.band(other).is_wanted { 1 } else { 0 }
+        == if Int(other) < done and working.band(other).is_wanted { 1 } else { 0 }
     }
 
-    invariant runs.sum(run => time_for_run(form, run))
-      == Filter.all[..done].sum(earlier => time_for_filter(form, earlier))
+    invariant runs.sum(run => time_for_run(working, run))
+      == Filter.all[..done].sum(earlier => time_for_filter(working, earlier))
     invariant runs.size <= done and every run in runs { Int(run.filter) < done }
 
-    if not form.band(filter).is_wanted { continue }
-    match plan.choose(form, filter) {
-      :exposures(exposures) => runs.push(Run { filter, exposures })
+    if not working.band(filter).is_wanted { continue }
+    match plan.choose(working, filter) {
+      :exposures(exposures) => runs.push(FilterRun { filter, exposures })
       :unreachable(obstacle) => refusals.push(Refusal { filter, obstacle })
     }
   }
 
-  Request { entered, form, runs, refusals }
+  Request { entered, working, runs, refusals }
 }
 
 // The operator's sequence. The wheel may be anywhere at the start, so the first filter is changed
 // to as well. With nothing to expose, there's nothing to acquire either.
 pub fn Request.steps(self) -> List<Step> {
-  claim result.sum(step => step.seconds) == time_needed(@form, @runs)
-  claim if @runs.is_empty() { result.is_empty() } else { is_sequence(result, @form, @runs) }
+  claim result.sum(step => step.seconds) == time_needed(@working, @runs)
+  claim if @runs.is_empty() { result.is_empty() } else { is_sequence(result, @working, @runs) }
 
   // No step exposes for too long, or through a filter that it wasn't planned for.
   claim every at, step in result {
     if step.action is :expose(run) {
       at > 0
         and result[at - 1].action == :change_filter(run.filter)
-        and plan.would_do(@form, run.filter, run.exposures.seconds, run.exposures.count)
+        and plan.would_do(@working, run.filter, run.exposures.seconds, run.exposures.count)
     }
   }
 
@@ -117,15 +117,16 @@ pub fn Request.steps(self) -> List<Step> {
   var steps: List<Step> = [Step { action: :acquire, seconds: instrument.acquisition_seconds }]
   for done, run in @runs {
     invariant steps.sum(step => step.seconds)
-      == instrument.acquisition_seconds + @runs[..done].sum(earlier => time_for_run(@form, earlier))
-    invariant is_sequence(steps, @form, @runs[..done])
+      == instrument.acquisition_seconds
+        + @runs[..done].sum(earlier => time_for_run(@working, earlier))
+    invariant is_sequence(steps, @working, @runs[..done])
 
     steps.push(Step {
       action: :change_filter(run.filter),
       seconds: instrument.filter_change_seconds,
     })
 
-    steps.push(Step { action: :expose(run), seconds: u32(plan.duration(@form, run.exposures)) })
+    steps.push(Step { action: :expose(run), seconds: u32(plan.duration(@working, run.exposures)) })
   }
 
   steps
@@ -133,7 +134,7 @@ pub fn Request.steps(self) -> List<Step> {
 
 // Whether the steps are the acquisition, and then each run after the change to its own filter, with
 // nothing else, and each with its own time.
-spec fn is_sequence(steps: [Step], form: Form, runs: [Run]) -> Bool {
+spec fn is_sequence(steps: [Step], form: Form, runs: [FilterRun]) -> Bool {
   steps.size == 1 + 2 * runs.size
     and steps[0] == Step { action: :acquire, seconds: instrument.acquisition_seconds }
     and every at, run in runs {
@@ -147,12 +148,12 @@ spec fn is_sequence(steps: [Step], form: Form, runs: [Run]) -> Bool {
 }
 
 // Every second that the telescope is busy, straight from the instrument's tables.
-pub spec fn time_needed(form: Form, runs: [Run]) -> Int {
+pub spec fn time_needed(form: Form, runs: [FilterRun]) -> Int {
   if runs.size == 0 { return 0 }
   instrument.acquisition_seconds + runs.sum(run => time_for_run(form, run))
 }
 
-spec fn time_for_run(form: Form, run: Run) -> Int {
+spec fn time_for_run(form: Form, run: FilterRun) -> Int {
   count = run.exposures.count
   moves = if form.pattern is :stare { 0 } else { count }
   instrument.filter_change_seconds
@@ -169,7 +170,7 @@ pub spec fn time_for_filter(form: Form, filter: Filter) -> Int {
   claim (result > 0) == (form.band(filter).is_wanted and plan.is_reachable(form, filter))
 
   if form.band(filter).is_wanted and plan.choose(form, filter) is :exposures(exposures) {
-    time_for_run(form, Run { filter, exposures })
+    time_for_run(form, FilterRun { filter, exposures })
   } else {
     0
   }
@@ -177,7 +178,7 @@ pub spec fn time_for_filter(form: Form, filter: Filter) -> Int {
 
 pub fn Request.total_seconds(self) -> Int {
   claim never panics
-  claim result == time_needed(@form, @runs)
+  claim result == time_needed(@working, @runs)
 
   @steps().sum(step => step.seconds)
 }
@@ -188,8 +189,8 @@ pub fn Request.seconds_on(self, expense: Expense) -> Int {
   count = @runs.sum(run => run.exposures.count)
   match expense {
     :exposure => @runs.sum(run => run.exposures.count * run.exposures.seconds)
-    :readout => count * @form.readout.seconds
-    :offsets => count * plan.offset_seconds(@form.pattern)
+    :readout => count * @working.readout.seconds
+    :offsets => count * plan.offset_seconds(@working.pattern)
     :filter_changes => @runs.size * instrument.filter_change_seconds
     :acquisition => if @runs.is_empty() { 0 } else { instrument.acquisition_seconds }
   }
@@ -197,12 +198,12 @@ pub fn Request.seconds_on(self, expense: Expense) -> Int {
 
 pub proof fn expenses_make_the_total(request: Request) {
   claim Expense.all.sum(expense => request.seconds_on(expense))
-    == time_needed(request.form, request.runs)
+    == time_needed(request.working, request.runs)
 
-  split_by_expense(request.form, request.runs)
+  split_by_expense(request.working, request.runs)
 }
 
-proof fn split_by_expense(form: Form, runs: [Run]) {
+proof fn split_by_expense(form: Form, runs: [FilterRun]) {
   claim runs.sum(run => time_for_run(form, run))
     == runs.size * instrument.filter_change_seconds
       + runs.sum(run => run.exposures.count * run.exposures.seconds)
@@ -214,7 +215,7 @@ proof fn split_by_expense(form: Form, runs: [Run]) {
 }
 
 spec fn is_lowered(request: Request, filter: Filter) -> Bool {
-  request.form.band(filter).goal < request.entered.band(filter).goal
+  request.working.band(filter).goal < request.entered.band(filter).goal
 }
 
 // The planned filters whose working goals are below those entered.
@@ -225,7 +226,7 @@ pub fn Request.lowered(self) -> List<Filter> {
 
   @runs
     .map(run => run.filter)
-    .filter(filter => @form.band(filter).goal < @entered.band(filter).goal)
+    .filter(filter => @working.band(filter).goal < @entered.band(filter).goal)
 }
 
 spec fn wants_anything(form: Form) -> Bool {
@@ -242,9 +243,9 @@ pub fn Request.verdict(self) -> Verdict {
   claim never panics
   claim (result is :fits | :reduced)
     == (@runs.size > 0
-      and time_needed(@form, @runs) * 100 <= @form.awarded.units * 3600
+      and time_needed(@working, @runs) * 100 <= @working.awarded.units * 3600
       and every filter in Filter.all {
-        if @form.band(filter).is_wanted { @runs.any(run => run.filter == filter) }
+        if @working.band(filter).is_wanted { @runs.any(run => run.filter == filter) }
       })
 
   claim if result is :fits | :reduced {
@@ -252,17 +253,17 @@ pub fn Request.verdict(self) -> Verdict {
   }
 
   // These leave `too_long` for a request that has every filter and overruns the award.
-  claim (result is :incomplete) == wants_the_unreachable(@form)
-  claim (result is :empty) == not wants_anything(@form)
+  claim (result is :incomplete) == wants_the_unreachable(@working)
+  claim (result is :empty) == not wants_anything(@working)
 
   if not @refusals.is_empty() {
     spec refused = @refusals[0].filter
     prove @refusals.count(refusal => refusal.filter == refused) >= 1
-    prove @form.band(refused).is_wanted and not @runs.any(run => run.filter == refused)
+    prove @working.band(refused).is_wanted and not @runs.any(run => run.filter == refused)
     return :incomplete
   }
 
   if @runs.is_empty() { return :empty }
-  if @total_seconds() > @form.awarded_seconds() { return :too_long }
+  if @total_seconds() > @working.awarded_seconds() { return :too_long }
   if @lowered().is_empty() { :fits } else { :reduced }
 }

@@ -8,7 +8,7 @@ const faint = Band { target: 23.5, neighbor: 15.2 }
 const only_r = Form { bands: [unwanted, unwanted, faint, unwanted, unwanted] }
 
 test "the sequence acquires, changes the filter and exposes" {
-  run = Run { filter: :r, exposures: Exposures { seconds: 38, count: 36 } }
+  run = FilterRun { filter: :r, exposures: Exposures { seconds: 38, count: 36 } }
   expect Request(only_r).steps() == [
     Step { action: :acquire, seconds: 300 },
     Step { action: :change_filter(:r), seconds: 35 },
@@ -54,7 +54,7 @@ test "a fitted request that falls short of a goal is reduced, unless it's too lo
 
   entered = Form { ..only_r, awarded, is_fitting: true }
   request = Request(entered)
-  expect request.form.band(:r).goal == goal and request.verdict() == verdict
+  expect request.working.band(:r).goal == goal and request.verdict() == verdict
   expect request.entered == entered
 }
 
@@ -70,16 +70,16 @@ test "a fitted request overruns only at its starting goals, and has no room for 
   sample: Sample,
 ) {
   fitted = Request(sample.fitting_form())
-  awarded = fitted.form.awarded.units * 3600 / 100
+  awarded = fitted.working.awarded.units * 3600 / 100
   for run in fitted.runs {
-    band = fitted.form.band(run.filter)
+    band = fitted.working.band(run.filter)
     if band.is_held {
       expect band == fitted.entered.band(run.filter)
       continue
     }
 
     expect fitted.total_seconds() <= awarded or band.goal == 1
-    var raised = Form { ..fitted.form, is_fitting: false }
+    var raised = Form { ..fitted.working, is_fitting: false }
     raised.bands[Int(run.filter)].goal += 1
     tried = Request(raised)
     expect tried.runs.size < fitted.runs.size or tried.total_seconds() > awarded

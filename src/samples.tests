@@ -65,7 +65,8 @@ test "typical forms meet every verdict and obstacle, and take several cycles of 
   expect obstacles.has(:too_bright) and obstacles.has(:flat_field)
   expect obstacles.any(obstacle => obstacle is :too_faint(_))
   for pattern in Pattern.all {
-    runs = requests.filter(planned => planned.form.pattern == pattern).flat_map(each => each.runs)
+    runs =
+      requests.filter(planned => planned.working.pattern == pattern).flat_map(each => each.runs)
     expect runs.any(run => run.exposures.count > pattern.points)
     expect runs.any(run => run.exposures.seconds < 10)
   }

@@ -11,14 +11,14 @@ import ./screen { Screen, after, opening }
 
 test "typing replaces a value once it's accepted" {
   expect opening().selection() == "23.50"
-  expect after("21.2").selection() == "21.2_" and after("21.2").state.form == Form {}
-  expect after("21.2{each("\r", "\t", down)}").state.form.band(:r).target == 21.2
+  expect after("21.2").selection() == "21.2_" and after("21.2").state.entered == Form {}
+  expect after("21.2{each("\r", "\t", down)}").state.entered.band(:r).target == 21.2
   expect after("21.2{escape}").selection() == "23.50"
 }
 
 test "a value that's refused stays to be corrected, and the range is shown" {
   screen = after("99{each("\r", "\t", up)}")
-  expect screen.selection() == "99_" and screen.state.form == Form {}
+  expect screen.selection() == "99_" and screen.state.entered == Form {}
   expect screen.shows("Refused. The target in r: 8 to 30 mag")
   expect not after("99\r{backspace}\r").shows("Refused")
 }
@@ -27,7 +27,7 @@ test "a goal may have zeros after its point, but no fraction" {
   expect opening().set(:goal(:r), "25.0").selection() == "25"
 
   screen = opening().set(:goal(:r), "25.5")
-  expect screen.shows("Refused") and screen.state.form == Form {}
+  expect screen.shows("Refused") and screen.state.entered == Form {}
 }
 
 test "a point may begin a number, and Space begins none" {
@@ -47,7 +47,7 @@ test "a number that begins with something else is refused, and never loses that 
 
   screen = opening().set(field, typed)
   expect screen.shows("Refused") and screen.selection() == "{typed}_"
-  expect screen.state.form == Form {} and screen.then(escape).selection() == value
+  expect screen.state.entered == Form {} and screen.then(escape).selection() == value
 }
 
 test "Enter and Backspace edit the value that's there" {
@@ -69,14 +69,14 @@ test "Backspace works on a terminal that sends it as Ctrl-H" {
   awarded = opening().set(:awarded, "2{ctrl_h}1")
   expect awarded.selection() == "1.00"
   expect awarded.shows("TOO LONG: takes 2:29:33 of the 1:00:00 awarded, which is 1:29:33 over.")
-  expect opening().set(:goal(:r), "25{ctrl_h}0").state.form == Form {}
+  expect opening().set(:goal(:r), "25{ctrl_h}0").state.entered == Form {}
   expect opening().set(:name, "abc{ctrl_h}d").selection() == "abd"
 }
 
 test "Delete removes a neighbor, but not a target" {
   removed = opening().go_to(:neighbor(:r)).then(delete)
-  expect removed.state.form.band(:r).neighbor is none and removed.selection() == "none"
-  expect after(delete).shows("Refused") and after(delete).state.form == Form {}
+  expect removed.state.entered.band(:r).neighbor is none and removed.selection() == "none"
+  expect after(delete).shows("Refused") and after(delete).state.entered == Form {}
 }
 
 test "a blank that's pasted removes a neighbor" {
@@ -128,7 +128,7 @@ test "what's typed and corrected changes nothing until it's accepted, and is the
   if field.kind() is :choice { return }
   start = opening(Form { name: "M31" }).go_to(field)
   var screen = start.then(if keeps_value { "\r" } else { "2" })
-  var meant = if keeps_value { field.value(start.state.form) } else { "2" }
+  var meant = if keeps_value { field.value(start.state.entered) } else { "2" }
   for stroke in strokes {
     screen = screen.then(stroke.keys)
     meant = stroke.applied_to(meant)
@@ -137,9 +137,9 @@ test "what's typed and corrected changes nothing until it's accepted, and is the
 
   expect screen.then(escape).state == start.state
 
-  var expected = start.state.form
+  var expected = start.state.entered
   field.enter(edit expected, meant) catch _ { expect screen.then("\r").shows("Refused") }
-  expect screen.then("\r").state.form == expected
+  expect screen.then("\r").state.entered == expected
 }
 
 test "no key but Enter, Tab or an arrow changes the form while something is being typed" {
@@ -151,13 +151,13 @@ test "no key but Enter, Tab or an arrow changes the form while something is bein
   for key in characters + editing_and_function_keys {
     if key == "\r" or key == "\t" { continue }
     screen = typing.then(key)
-    expect screen.state.form == start.state.form and screen.then(escape).state == start.state
+    expect screen.state.entered == start.state.entered and screen.then(escape).state == start.state
   }
 }
 
 test "single keys step numbers and choices" {
   expect after("++-").selection() == "23.60" and after("=").selection() == "23.60"
-  expect not opening().go_to(:wanted(:r)).then(" ").state.form.band(:r).is_wanted
+  expect not opening().go_to(:wanted(:r)).then(" ").state.entered.band(:r).is_wanted
   expect opening().go_to(:wanted(:r)).then("5").state.draft is none
 }
 
@@ -206,13 +206,13 @@ test "a minus is a step for good after a visit to another page, even from a hidd
 
 test "a sign never follows the cursor to another field" {
   screen = after("+").go_to(:target(:i)).then("21")
-  expect screen.selection() == "21_" and screen.state.form.band(:r).target == 23.6
+  expect screen.selection() == "21_" and screen.state.entered.band(:r).target == 23.6
 
   // That's so even if no key moved the cursor.
   var state = after("+").state
   state.move(:down)
   state.type_text("21")
-  expect state.draft == "21" and state.form.band(:r).target == 23.6
+  expect state.draft == "21" and state.entered.band(:r).target == 23.6
 }
 
 test "a minus on a choice is only a step" {
@@ -243,9 +243,11 @@ fn expect_entered_as_typed(start: Screen, typed: Str) {
   entered = start.then("{typed}\r")
   expect entered.state == start.then("{pasted(typed)}\r").state
   if entered.shows("Refused") {
-    expect entered.state.form == start.state.form and entered.then(escape).state == start.state
+    expect entered.state.entered == start.state.entered
+      and entered.then(escape).state == start.state
   } else {
-    expect start.state.field.value(entered.state.form).to_float() == unicode.trim(typed).to_float()
+    expect start.state.field.value(entered.state.entered).to_float()
+      == unicode.trim(typed).to_float()
   }
 }
 
@@ -282,14 +284,15 @@ test "every character on the keyboard begins a number, unless it's a step or a c
       if steps_and_commands.contains(key) {
         expect state.draft is none
       } else {
-        expect state.draft == sign.text + key and state.form == Form {}
+        expect state.draft == sign.text + key and state.entered == Form {}
       }
     }
   }
 }
 
 test "a paste can't put control characters in the name" {
-  expect opening().go_to(:name).then(pasted("M31\x07\nhalo") + "\r").state.form.name == "M31  halo"
+  expect opening().go_to(:name).then(pasted("M31\x07\nhalo") + "\r").state.entered.name
+    == "M31  halo"
 }
 
 test "a long name shows its end" {

@@ -13,7 +13,7 @@ test "a short screen drops the noise panel, and a tiny one asks for room" {
 
 test "a neighbor can't be deleted while the screen is too small to show it" {
   hidden = opening().go_to(:neighbor(:r)).resized((79, 24))
-  expect hidden.then(delete).state.form.band(:r).neighbor == 15.2
+  expect hidden.then(delete).state.entered.band(:r).neighbor == 15.2
 }
 
 test "what's being typed waits while the screen is too small" {
@@ -24,7 +24,7 @@ test "what's being typed waits while the screen is too small" {
     _ = session.render((edit provider) => with ui.View = edit provider { show(edit state) })
   }
 
-  expect state.form.band(:r).target == 21.5 and not session.has_quit()
+  expect state.entered.band(:r).target == 21.5 and not session.has_quit()
 }
 
 test "a screen that's too small still has the other pages, and q" {

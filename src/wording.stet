@@ -41,7 +41,7 @@ pub fn peak(form: Form, filter: Filter, taken: Exposures) -> Text {
 // One line of at most 80 columns that compares the request with the award.
 pub fn verdict(planned: Request) -> Text {
   total = planned.total_seconds()
-  awarded = planned.form.awarded_seconds()
+  awarded = planned.working.awarded_seconds()
   usage = "{clock(total)} of the {clock(awarded)} awarded"
   match planned.verdict() {
     :empty => "EMPTY: no filter is chosen."

@@ -134,12 +134,12 @@ test "a plan's S/N is shown rounded down, and its peak pixel rounded up" (sample
 test "the verdict's figures are the total, the award and the difference" (sample: Sample) {
   planned = Request(sample.form())
   total = planned.total_seconds()
-  awarded = planned.form.awarded.units * 3600 / 100
+  awarded = planned.working.awarded.units * 3600 / 100
   gap = clock((total - awarded).abs())
   usage = "takes {clock(total)} of the {clock(awarded)} awarded"
   left_out = Filter.all.filter(
-    filter => planned.form.band(filter).is_wanted
-      and plan.choose(planned.form, filter) is :unreachable(_)
+    filter => planned.working.band(filter).is_wanted
+      and plan.choose(planned.working, filter) is :unreachable(_)
   )
   warning = "INCOMPLETE: {left_out.map(filter => filter.name).join(", ")} unreachable."
   expect verdict(planned) == match (left_out.is_empty(), total) {
