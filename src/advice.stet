@@ -1,18 +1,18 @@
 // What the astronomer could change to get past an obstacle.
-import ./form { Form, Sky }
+import ./form { Form, Sky, sharpest_seeing, softest_seeing }
 import ./instrument { Filter, Hundredths, Pattern }
 import ./plan { Obstacle }
 
 // A change to the form is advised only if it gets past this obstacle, though another may follow.
-pub fn text(asked: Form, filter: Filter, obstacle: Obstacle) -> Str {
+pub fn text(form: Form, filter: Filter, obstacle: Obstacle) -> Str {
   match obstacle {
-    :too_bright if softer_seeing_helps(asked, filter) =>
+    :too_bright if softer_seeing_helps(form, filter) =>
       "Try another filter, or wait for softer seeing."
     :too_bright => "Try another filter."
-    :flat_field if more_points_help(asked, filter) =>
+    :flat_field if more_points_help(form, filter) =>
       "Try a lower goal, or a pattern with more points."
     :flat_field => "Try a lower goal."
-    :too_faint(_) => match (lower_goal_helps(asked, filter), better_sky_helps(asked, filter)) {
+    :too_faint(_) => match (lower_goal_helps(form, filter), better_sky_helps(form, filter)) {
       (true, true) => "Try a lower goal, or a better sky."
       (true, false) => "Try a lower goal."
       (false, true) => "Try a better sky."
@@ -21,27 +21,27 @@ pub fn text(asked: Form, filter: Filter, obstacle: Obstacle) -> Str {
   }
 }
 
-fn softer_seeing_helps(asked: Form, filter: Filter) -> Bool {
-  sky = Sky { ..asked.sky, seeing_from: form.softest_seeing, seeing_to: form.softest_seeing }
-  plan.longest_allowed(Form { ..asked, sky }, filter) > 0
+fn softer_seeing_helps(form: Form, filter: Filter) -> Bool {
+  sky = Sky { ..form.sky, seeing_from: softest_seeing, seeing_to: softest_seeing }
+  plan.longest_allowed(Form { ..form, sky }, filter) > 0
 }
 
-fn more_points_help(asked: Form, filter: Filter) -> Bool {
+fn more_points_help(form: Form, filter: Filter) -> Bool {
   Pattern.all.any(
-    pattern => plan.choose(Form { ..asked, pattern }, filter) != :unreachable(:flat_field)
+    pattern => plan.choose(Form { ..form, pattern }, filter) != :unreachable(:flat_field)
   )
 }
 
-fn lower_goal_helps(asked: Form, filter: Filter) -> Bool {
-  var modest = copy asked
+fn lower_goal_helps(form: Form, filter: Filter) -> Bool {
+  var modest = copy form
   modest.bands[Int(filter)].goal = 1
   plan.choose(modest, filter) is :exposures(_)
 }
 
 // The sharpest seeing isn't always the best, since it shortens the exposures that are safe.
-fn better_sky_helps(asked: Form, filter: Filter) -> Bool {
-  feared = max(asked.sky.seeing_from, asked.sky.seeing_to)
-  for hundredths in form.sharpest_seeing.units..=feared.units {
+fn better_sky_helps(form: Form, filter: Filter) -> Bool {
+  feared = max(form.sky.seeing_from, form.sky.seeing_to)
+  for hundredths in sharpest_seeing.units..=feared.units {
     seeing = Hundredths.units(hundredths)
     sky = Sky {
       seeing_from: seeing,
@@ -52,7 +52,7 @@ fn better_sky_helps(asked: Form, filter: Filter) -> Bool {
       moon: :dark,
     }
 
-    if plan.choose(Form { ..asked, sky }, filter) is :exposures(_) { return true }
+    if plan.choose(Form { ..form, sky }, filter) is :exposures(_) { return true }
   }
 
   false

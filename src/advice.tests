@@ -19,36 +19,36 @@ test "there's no advice to go past what the form allows" {
 }
 
 test "a remedy is advised just when it can get past the obstacle" (sample: Sample) {
-  asked = sample.form()
-  for refusal in Request(asked).refusals {
+  form = sample.form()
+  for refusal in Request(form).refusals {
     filter = refusal.filter
-    screen = opening(asked).go_to(:target(filter))
+    screen = opening(form).go_to(:target(filter))
     match refusal.obstacle {
       :too_bright => {
-        softest = Form { ..asked, sky: Sky { ..asked.sky, seeing_from: 5, seeing_to: 5 } }
+        softest = Form { ..form, sky: Sky { ..form.sky, seeing_from: 5, seeing_to: 5 } }
         expect screen.shows("softer seeing")
           == (plan.choose(softest, filter) != :unreachable(:too_bright))
       }
       :flat_field => {
         // The grid's nine points give the highest ceiling.
-        expect screen.shows("more points") == (asked.band(filter).goal < 300)
+        expect screen.shows("more points") == (form.band(filter).goal < 300)
         expect screen.shows("lower goal")
       }
       :too_faint(most) => {
-        best = wording.budget(asked, filter, most).signal_to_noise()
+        best = wording.budget(form, filter, most).signal_to_noise()
         expect screen.shows("lower goal") == (best >= 1.0)
-        expect screen.shows("better sky") == has_plan_in_a_better_sky(asked, filter)
+        expect screen.shows("better sky") == has_plan_in_a_better_sky(form, filter)
       }
     }
   }
 }
 
 // Tries a dark, clear sky overhead, at each steady seeing that's no softer than was feared.
-fn has_plan_in_a_better_sky(asked: Form, filter: Filter) -> Bool {
-  for hundredths in 30..=max(asked.sky.seeing_from, asked.sky.seeing_to).units {
+fn has_plan_in_a_better_sky(form: Form, filter: Filter) -> Bool {
+  for hundredths in 30..=max(form.sky.seeing_from, form.sky.seeing_to).units {
     seeing = Hundredths.units(hundredths)
     sky = Sky { seeing_from: seeing, seeing_to: seeing, airmass_from: 1, airmass_to: 1 }
-    if plan.choose(Form { ..asked, sky }, filter) is :exposures(_) { return true }
+    if plan.choose(Form { ..form, sky }, filter) is :exposures(_) { return true }
   }
 
   false

@@ -121,12 +121,12 @@ pub fn App.clear(edit self) {
     @draft = ""
     @is_refused = false
   } else {
-    @change((field, edit asked) => field.enter(edit asked, ""))
+    @change((field, edit entered) => field.enter(edit entered, ""))
   }
 }
 
 pub fn App.nudge(edit self, direction: Direction) {
-  @change((field, edit asked) => field.nudge(edit asked, direction))
+  @change((field, edit entered) => field.nudge(edit entered, direction))
 }
 
 // Steps the field for a key that could also begin a number.
@@ -149,8 +149,8 @@ pub fn App.toggle_fitting(edit self) {
 // Holds the goal in the cursor's row, or lets it go. In the upper fields there's none.
 pub fn App.toggle_hold(edit self) {
   filter = @field.filter() else return
-  @change((_, edit asked) => {
-    asked.bands[Int(filter)].is_held = not asked.band(filter).is_held
+  @change((_, edit entered) => {
+    entered.bands[Int(filter)].is_held = not entered.band(filter).is_held
   })
 }
 
@@ -163,7 +163,7 @@ pub fn App.move(edit self, move: Move) {
 // Returns false if there's a draft that the field can't hold.
 fn App.accept(edit self) -> Bool {
   if copy @draft is some(typed) {
-    @change((field, edit asked) => field.enter(edit asked, typed))
+    @change((field, edit entered) => field.enter(edit entered, typed))
     if @is_refused { return false }
   }
 

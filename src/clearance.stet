@@ -7,8 +7,8 @@ import ./light
 // The clear distance in arcseconds, rounded up. From there on, the neighbor's light in the
 // measuring circle is at most a tenth of the error that the goal allows. It's none if there's no
 // neighbor, or one too faint to matter even on top of the target.
-pub fn distance(asked: Form, filter: Filter) -> Tenths? {
-  band = asked.band(filter)
+pub fn distance(form: Form, filter: Filter) -> Tenths? {
+  band = form.band(filter)
   neighbor = try band.neighbor
 
   // How many times too much light the neighbor has. Dividing keeps whole powers of ten exact.
@@ -20,7 +20,7 @@ pub fn distance(asked: Form, filter: Filter) -> Tenths? {
   widths = 1.0 + (excess.log2() / 4.0).sqrt()
 
   // This starts from whole numbers, so that a distance of exactly 2.2 isn't rounded up to 2.3.
-  width = light.image_width(filter, max(asked.sky.seeing_from, asked.sky.seeing_to))
+  width = light.image_width(filter, max(form.sky.seeing_from, form.sky.seeing_to))
   units_per_tenth = light.width_units * instrument.pixels_per_arcsecond / 10
   tenths = (F64(width) * widths / F64(units_per_tenth)).ceil()
   Tenths.units(tenths.to_int() else panic("a form's ranges bound the distance"))

@@ -63,12 +63,12 @@ test "a neighbor that keeps its distance adds at most a tenth of the error that 
   sample: Sample,
   filter: Filter,
 ) {
-  asked = sample.form()
-  band = asked.band(filter)
+  form = sample.form()
+  band = form.band(filter)
   neighbor = band.neighbor else return
   brightness = F64(10).pow(0.4 * (F64(band.target) - F64(neighbor)))
-  arcseconds = F64(distance(asked, filter) else 0)
-  for seeing in [asked.sky.seeing_from, asked.sky.seeing_to] {
+  arcseconds = F64(distance(form, filter) else 0)
+  for seeing in [form.sky.seeing_from, form.sky.seeing_to] {
     width = F64(seeing) * F64(filter.blur_percent) / 100.0
     stray = brightness * share_in_circle(arcseconds / width)
     expect stray <= share_in_circle(0.0) / F64(band.goal) / 10.0 * (1.0 + 1e-12)

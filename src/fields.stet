@@ -60,53 +60,53 @@ pub fn Field.hint(self) -> Text {
 }
 
 // What's in the field, as it would be typed.
-pub fn Field.value(self, asked: Form) -> Text {
+pub fn Field.value(self, entered: Form) -> Text {
   match self {
-    :name => asked.name
-    :awarded => "{asked.awarded}"
-    :pattern => asked.pattern.name
-    :readout => asked.readout.name
-    :seeing_from => "{asked.sky.seeing_from}"
-    :seeing_to => "{asked.sky.seeing_to}"
-    :airmass_from => "{asked.sky.airmass_from}"
-    :airmass_to => "{asked.sky.airmass_to}"
-    :moon => asked.sky.moon.name
-    :cloud => "{asked.sky.cloud}"
-    :wanted(filter) => if asked.band(filter).is_wanted { "yes" } else { "no" }
-    :target(filter) => "{asked.band(filter).target}"
-    :neighbor(filter) => if asked.band(filter).neighbor is some(star) { "{star}" } else { "" }
-    :goal(filter) => "{asked.band(filter).goal}"
+    :name => entered.name
+    :awarded => "{entered.awarded}"
+    :pattern => entered.pattern.name
+    :readout => entered.readout.name
+    :seeing_from => "{entered.sky.seeing_from}"
+    :seeing_to => "{entered.sky.seeing_to}"
+    :airmass_from => "{entered.sky.airmass_from}"
+    :airmass_to => "{entered.sky.airmass_to}"
+    :moon => entered.sky.moon.name
+    :cloud => "{entered.sky.cloud}"
+    :wanted(filter) => if entered.band(filter).is_wanted { "yes" } else { "no" }
+    :target(filter) => "{entered.band(filter).target}"
+    :neighbor(filter) => if entered.band(filter).neighbor is some(star) { "{star}" } else { "" }
+    :goal(filter) => "{entered.band(filter).goal}"
   }
 }
 
 // Fails, and leaves the form alone, if the text isn't a value that the field can hold.
-pub fn Field.enter(self, edit asked: Form, typed: Str) {
+pub fn Field.enter(self, edit entered: Form, typed: Str) {
   text = unicode.trim(typed)
   match self {
-    :name => asked.name = text
-    :awarded => asked.awarded = Hours.of(number(text)) else fail Refused {}
-    :pattern => asked.pattern = Pattern.from_name(text) else fail Refused {}
-    :readout => asked.readout = Readout.from_name(text) else fail Refused {}
-    :seeing_from => asked.sky.seeing_from = Seeing.of(number(text)) else fail Refused {}
-    :seeing_to => asked.sky.seeing_to = Seeing.of(number(text)) else fail Refused {}
-    :airmass_from => asked.sky.airmass_from = Airmass.of(number(text)) else fail Refused {}
-    :airmass_to => asked.sky.airmass_to = Airmass.of(number(text)) else fail Refused {}
-    :moon => asked.sky.moon = Moon.from_name(text) else fail Refused {}
-    :cloud => asked.sky.cloud = Cloud.of(number(text)) else fail Refused {}
+    :name => entered.name = text
+    :awarded => entered.awarded = Hours.of(number(text)) else fail Refused {}
+    :pattern => entered.pattern = Pattern.from_name(text) else fail Refused {}
+    :readout => entered.readout = Readout.from_name(text) else fail Refused {}
+    :seeing_from => entered.sky.seeing_from = Seeing.of(number(text)) else fail Refused {}
+    :seeing_to => entered.sky.seeing_to = Seeing.of(number(text)) else fail Refused {}
+    :airmass_from => entered.sky.airmass_from = Airmass.of(number(text)) else fail Refused {}
+    :airmass_to => entered.sky.airmass_to = Airmass.of(number(text)) else fail Refused {}
+    :moon => entered.sky.moon = Moon.from_name(text) else fail Refused {}
+    :cloud => entered.sky.cloud = Cloud.of(number(text)) else fail Refused {}
     :wanted(filter) => {
       if text != "yes" and text != "no" { fail Refused {} }
-      asked.bands[Int(filter)].is_wanted = text == "yes"
+      entered.bands[Int(filter)].is_wanted = text == "yes"
     }
     :target(filter) => {
-      asked.bands[Int(filter)].target = TargetMagnitude.of(number(text)) else fail Refused {}
+      entered.bands[Int(filter)].target = TargetMagnitude.of(number(text)) else fail Refused {}
     }
-    :neighbor(filter) if text.is_empty() => asked.bands[Int(filter)].neighbor = none
+    :neighbor(filter) if text.is_empty() => entered.bands[Int(filter)].neighbor = none
     :neighbor(filter) => {
       star = Magnitude.of(number(text)) else fail Refused {}
-      asked.bands[Int(filter)].neighbor = star
+      entered.bands[Int(filter)].neighbor = star
     }
     :goal(filter) => {
-      asked.bands[Int(filter)].goal = Goal.of(whole_number(text)) else fail Refused {}
+      entered.bands[Int(filter)].goal = Goal.of(whole_number(text)) else fail Refused {}
     }
   }
 }
@@ -124,17 +124,17 @@ pub type Direction = up | down
 
 // Steps a choice around its values, or a number by a little. Fails if a number would leave its
 // range or is blank, and for words.
-pub fn Field.nudge(self, edit asked: Form, direction: Direction) {
+pub fn Field.nudge(self, edit entered: Form, direction: Direction) {
   sign = if direction is :up { 1 } else { -1 }
-  now = @value(asked)
+  now = @value(entered)
   next = match self {
     :name => fail Refused {}
     :pattern => adjacent(Pattern.all.map(each => "{each.name}"), now, sign)
     :readout => adjacent(Readout.all.map(each => "{each.name}"), now, sign)
     :moon => adjacent(Moon.all.map(each => "{each.name}"), now, sign)
     :wanted(_) => adjacent(["yes", "no"], now, sign)
-    :goal(filter) => "{asked.band(filter).goal + sign}"
-    :awarded => "{asked.awarded + Hundredths.units(25 * sign)}"
+    :goal(filter) => "{entered.band(filter).goal + sign}"
+    :awarded => "{entered.awarded + Hundredths.units(25 * sign)}"
     :seeing_from
         | :seeing_to
         | :airmass_from
@@ -146,7 +146,7 @@ pub fn Field.nudge(self, edit asked: Form, direction: Direction) {
     }
   }
 
-  @enter(edit asked, next)
+  @enter(edit entered, next)
 }
 
 fn adjacent(choices: [Text], now: Str, sign: Int) -> Text {

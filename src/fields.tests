@@ -1,18 +1,18 @@
 fn after_entering(field: Field, text: Str) -> Text? {
-  var asked = Form {}
-  field.enter(edit asked, text) catch _ {
-    expect asked == Form {}
+  var form = Form {}
+  field.enter(edit form, text) catch _ {
+    expect form == Form {}
     return none
   }
 
-  field.value(asked)
+  field.value(form)
 }
 
 fn after_nudging(field: Field, from: Str, direction: Direction) -> Text? {
-  var asked = Form {}
-  field.enter(edit asked, from)
-  field.nudge(edit asked, direction) catch _ { return none }
-  field.value(asked)
+  var form = Form {}
+  field.enter(edit form, from)
+  field.nudge(edit form, direction) catch _ { return none }
+  field.value(form)
 }
 
 test "each number takes just the range that its hint gives" {
@@ -58,10 +58,10 @@ test "a field takes back what it shows, and changes no other" (
   field: Field,
   other: Field,
 ) {
-  var asked = into
-  field.enter(edit asked, field.value(from))
-  expect field.value(asked) == unicode.trim(field.value(from))
-  if other != field { expect other.value(asked) == other.value(into) }
+  var form = into
+  field.enter(edit form, field.value(from))
+  expect field.value(form) == unicode.trim(field.value(from))
+  if other != field { expect other.value(form) == other.value(into) }
 }
 
 test "a choice goes around, and a number stops at its ends" {

@@ -67,10 +67,10 @@ fn share_out(entered: Form) -> Shares {
 }
 
 fn starting_share(entered: Form, filter: Filter) -> Share {
-  spec asked = entered.band(filter)
-  claim result.goal == if asked.is_wanted { starting_goal(asked) } else { asked.goal }
+  spec given = entered.band(filter)
+  claim result.goal == if given.is_wanted { starting_goal(given) } else { given.goal }
   claim result.seconds == cost(entered, filter, result.goal)
-  claim result.is_rising == (result.seconds > 0 and not asked.is_held)
+  claim result.is_rising == (result.seconds > 0 and not given.is_held)
   claim if result.seconds == 0 {
     every higher: Int {
       if higher >= result.goal { cost(entered, filter, higher) == 0 }
@@ -78,11 +78,11 @@ fn starting_share(entered: Form, filter: Filter) -> Share {
   }
 
   prove every higher: Int {
-    if higher >= starting_goal(asked) and cost(entered, filter, higher) > 0 {
-      cost(entered, filter, starting_goal(asked)) > 0
+    if higher >= starting_goal(given) and cost(entered, filter, higher) > 0 {
+      cost(entered, filter, starting_goal(given)) > 0
     }
   } by {
-    lower_goal_costs_no_more(entered, filter, starting_goal(asked), higher)
+    lower_goal_costs_no_more(entered, filter, starting_goal(given), higher)
   }
 
   band = entered.band(filter)

@@ -30,9 +30,9 @@ pub fn show(state: App, rows: Int) {
 }
 
 fn observation(state: App) {
-  asked = state.entered
-  readout = "  {asked.readout.seconds} s, noise {asked.readout.noise} e-"
-  points = asked.pattern.points.with_noun("point", "points")
+  entered = state.entered
+  readout = "  {entered.readout.seconds} s, noise {entered.readout.noise} e-"
+  points = entered.pattern.points.with_noun("point", "points")
   line([plain("Target  "), cell(state, :name, 28)])
   line([plain("Awarded "), cell(state, :awarded, 9), note(" hours")])
   line([plain("Pattern "), cell(state, :pattern, 9), note(" {points}")])
@@ -98,14 +98,14 @@ fn working_goal(planned: Request, filter: Filter) -> Run {
   Run { text: unicode.pad_end(text, 5), style: Style { color, bold: true } }
 }
 
-fn outcome(asked: Form, filter: Filter) -> Run {
-  if not asked.band(filter).is_wanted { return plain("") }
-  match plan.choose(asked, filter) {
+fn outcome(working: Form, filter: Filter) -> Run {
+  if not working.band(filter).is_wanted { return plain("") }
+  match plan.choose(working, filter) {
     :exposures(taken) => {
-      budget = wording.budget(asked, filter, taken)
+      budget = wording.budget(working, filter, taken)
       exposures = unicode.pad_start(wording.exposures(taken), 11)
       ratio = wording.ratio(budget).pad_start(6)
-      time = wording.clock(plan.duration(asked, taken)).pad_start(10)
+      time = wording.clock(plan.duration(working, taken)).pad_start(10)
       plain("{exposures}{ratio}{time}  {budget.dominant().title}")
     }
     :unreachable(obstacle) => {

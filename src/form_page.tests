@@ -52,11 +52,11 @@ test "the ends of each range may be entered in either order" {
   expect screen.state.entered != Form {} and screen.printed() == opening().printed()
 }
 
-fn expected_outcome(asked: Form, filter: Filter) -> Text {
-  match plan.choose(asked, filter) {
+fn expected_outcome(form: Form, filter: Filter) -> Text {
+  match plan.choose(form, filter) {
     :exposures(taken) => {
-      budget = wording.budget(asked, filter, taken)
-      time = wording.clock(plan.duration(asked, taken))
+      budget = wording.budget(form, filter, taken)
+      time = wording.clock(plan.duration(form, taken))
       "{taken.count} × {taken.seconds} s {wording.ratio(budget)} {time} {budget.dominant().title}"
     }
     :unreachable(:too_bright) => "UNREACHABLE: overloads the detector"
@@ -66,25 +66,25 @@ fn expected_outcome(asked: Form, filter: Filter) -> Text {
 }
 
 test "the screen shows what was entered, each filter's plan and the verdict" (sample: Sample) {
-  asked = sample.form()
-  sky = asked.sky
-  screen = opening(asked)
-  points = asked.pattern.offsets().size.with_noun("point", "points")
-  readout = if asked.readout is :slow { "slow 42 s, noise 4 e-" } else { "fast 12 s, noise 9 e-" }
+  form = sample.form()
+  sky = form.sky
+  screen = opening(form)
+  points = form.pattern.offsets().size.with_noun("point", "points")
+  readout = if form.readout is :slow { "slow 42 s, noise 4 e-" } else { "fast 12 s, noise 9 e-" }
   expect screen.has_line("Target none Seeing {sky.seeing_from} to {sky.seeing_to} arcsec")
   expect screen.has_line(
-    "Awarded {asked.awarded} hours Airmass {sky.airmass_from} to {sky.airmass_to}"
+    "Awarded {form.awarded} hours Airmass {sky.airmass_from} to {sky.airmass_to}"
   )
-  expect screen.has_line("Pattern {asked.pattern.name} {points} Moon {sky.moon.name}")
+  expect screen.has_line("Pattern {form.pattern.name} {points} Moon {sky.moon.name}")
   expect screen.has_line("Readout {readout} Cloud {sky.cloud} mag at most")
-  expect screen.has_line(wording.verdict(Request(asked)))
+  expect screen.has_line(wording.verdict(Request(form)))
   for filter in Filter.all {
-    band = asked.band(filter)
+    band = form.band(filter)
     neighbor = band.neighbor.map(star => "{star}") else "none"
     entered = "{band.target} {neighbor} {band.goal} {if band.is_held { "held" } else { "" }}"
     expect screen.has_line(
       if band.is_wanted {
-        "{filter.name} yes {entered} {expected_outcome(asked, filter)}"
+        "{filter.name} yes {entered} {expected_outcome(form, filter)}"
       } else {
         "{filter.name} no {entered}"
       }

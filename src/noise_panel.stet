@@ -14,18 +14,18 @@ pub const height = 7
 
 const bar_width = 20
 
-pub fn show(asked: Form, watched: Filter?) {
+pub fn show(working: Form, watched: Filter?) {
   filter = watched else return panel("Noise", () => ui.text("No filter is chosen."))
   title = "Noise in {filter.name}, by share of the variance"
-  if not asked.band(filter).is_wanted {
+  if not working.band(filter).is_wanted {
     notice = "Filter {filter.name} isn't in the request. Set Use to yes to plan it."
     return panel(title, () => ui.text(notice))
   }
 
-  match plan.choose(asked, filter) {
+  match plan.choose(working, filter) {
     :exposures(taken) =>
-      panel(title + condition(asked, filter), () => breakdown(asked, filter, taken))
-    :unreachable(obstacle) => panel(title, () => explanation(asked, filter, obstacle))
+      panel(title + condition(working, filter), () => breakdown(working, filter, taken))
+    :unreachable(obstacle) => panel(title, () => explanation(working, filter, obstacle))
   }
 }
 
@@ -34,13 +34,13 @@ fn panel(title: Str, contents: fn()) {
 }
 
 // The clear distance goes in the title, since a screen of 24 rows has no other room for it.
-fn condition(asked: Form, filter: Filter) -> Text {
-  distance = clearance.distance(asked, filter) else return ""
+fn condition(working: Form, filter: Filter) -> Text {
+  distance = clearance.distance(working, filter) else return ""
   ". Neighbor must be ≥ {distance} arcsec away"
 }
 
-fn breakdown(asked: Form, filter: Filter, taken: Exposures) {
-  budget = wording.budget(asked, filter, taken)
+fn breakdown(working: Form, filter: Filter, taken: Exposures) {
+  budget = wording.budget(working, filter, taken)
 
   // At 80 columns, the warning needs one column of the gap.
   ui.row(gap: if plan.may_be_uneven(taken) { 2 } else { 3 }, () => {
@@ -51,16 +51,16 @@ fn breakdown(asked: Form, filter: Filter, taken: Exposures) {
     ui.column(() => {
       ui.label("Signal      {budget.signal().to_fixed(0)} e-")
       ui.label("Noise       {budget.noise().to_fixed(0)} e-")
-      ui.label("Peak pixel  {wording.peak(asked, filter, taken)} of the limit")
-      safe_length(asked, filter, taken)
-      ui.label("Pattern     {wording.cycles(asked, taken)}")
+      ui.label("Peak pixel  {wording.peak(working, filter, taken)} of the limit")
+      safe_length(working, filter, taken)
+      ui.label("Pattern     {wording.cycles(working, taken)}")
     })
   })
 }
 
 // The warning goes beside the limit that causes it.
-fn safe_length(asked: Form, filter: Filter, taken: Exposures) {
-  limit = "Safe up to  {plan.longest_allowed(asked, filter)} s"
+fn safe_length(working: Form, filter: Filter, taken: Exposures) {
+  limit = "Safe up to  {plan.longest_allowed(working, filter)} s"
   if plan.may_be_uneven(taken) {
     ui.label("{limit}: may be unevenly lit", style: Style { color: :yellow, bold: true })
   } else {
@@ -80,13 +80,13 @@ fn bar(budget: Budget, source: Source) {
   ui.styled_text(pieces, wraps: false)
 }
 
-fn explanation(asked: Form, filter: Filter, obstacle: Obstacle) {
-  headline = "S/N {asked.band(filter).goal} can't be reached in {filter.name}."
+fn explanation(working: Form, filter: Filter, obstacle: Obstacle) {
+  headline = "S/N {working.band(filter).goal} can't be reached in {filter.name}."
   ui.label(headline, style: Style { color: :red, bold: true })
-  ui.text(wording.reason(asked, filter, obstacle))
+  ui.text(wording.reason(working, filter, obstacle))
   if obstacle is :too_faint(most) {
-    ui.text("The main noise would be {wording.budget(asked, filter, most).dominant().title}.")
+    ui.text("The main noise would be {wording.budget(working, filter, most).dominant().title}.")
   }
 
-  ui.text(advice.text(asked, filter, obstacle))
+  ui.text(advice.text(working, filter, obstacle))
 }

@@ -7,25 +7,25 @@ import ./saturation
 import ./screen { opening }
 
 test "the noise panel's figures are those of the cursor's filter" (sample: Sample, filter: Filter) {
-  asked = sample.form()
-  band = asked.band(filter)
-  screen = opening(asked).go_to(:target(filter))
+  form = sample.form()
+  band = form.band(filter)
+  screen = opening(form).go_to(:target(filter))
   if not band.is_wanted {
     expect screen.shows("Filter {filter.name} isn't in the request.")
     return
   }
 
-  match plan.choose(asked, filter) {
+  match plan.choose(form, filter) {
     :exposures(taken) => {
-      budget = wording.budget(asked, filter, taken)
-      safe = saturation.safe_seconds(filter, band, asked.sky)
+      budget = wording.budget(form, filter, taken)
+      safe = saturation.safe_seconds(filter, band, form.sky)
       warning = if taken.seconds < 10 { ": may be unevenly lit" } else { "" }
       figures: List<Text> = [
         "Signal {budget.signal().to_fixed(0)} e-",
         "Noise {budget.noise().to_fixed(0)} e-",
-        "Peak pixel {wording.peak(asked, filter, taken)} of the limit",
+        "Peak pixel {wording.peak(form, filter, taken)} of the limit",
         "Safe up to {min(safe, 900)} s{warning}",
-        "Pattern {(taken.count / asked.pattern.offsets().size).with_noun("cycle", "cycles")}",
+        "Pattern {(taken.count / form.pattern.offsets().size).with_noun("cycle", "cycles")}",
       ]
       for row, source in Source.all {
         share = budget.share(source)
@@ -36,11 +36,11 @@ test "the noise panel's figures are those of the cursor's filter" (sample: Sampl
     }
     :unreachable(obstacle) => {
       expect screen.has_line("S/N {band.goal} can't be reached in {filter.name}.")
-      expect screen.has_line(wording.reason(asked, filter, obstacle))
+      expect screen.has_line(wording.reason(form, filter, obstacle))
       expect screen.shows(match obstacle {
         :too_bright => "Try another filter"
         :flat_field => "Try a lower goal"
-        :too_faint(most) => "would be {wording.budget(asked, filter, most).dominant().title}."
+        :too_faint(most) => "would be {wording.budget(form, filter, most).dominant().title}."
       })
     }
   }
@@ -62,10 +62,10 @@ test "the noise panel gives a clear distance just for a planned filter that has 
   sample: Sample,
   filter: Filter,
 ) {
-  asked = sample.form()
-  screen = opening(asked).go_to(:target(filter))
-  is_planned = asked.band(filter).is_wanted and plan.choose(asked, filter) is :exposures(_)
-  if is_planned and clearance.distance(asked, filter) is some(distance) {
+  form = sample.form()
+  screen = opening(form).go_to(:target(filter))
+  is_planned = form.band(filter).is_wanted and plan.choose(form, filter) is :exposures(_)
+  if is_planned and clearance.distance(form, filter) is some(distance) {
     expect screen.shows("Neighbor must be ≥ {distance} arcsec away")
   } else {
     expect not screen.shows("away")
@@ -91,8 +91,8 @@ test "a value that's changed and changed back has still been changed, but a sign
 }
 
 test "in the upper fields, the noise panel says so if no filter is chosen" {
-  asked = Form { bands: [Band { is_wanted: false, target: 20, neighbor: none }; 5] }
-  screen = opening(asked).go_to(:name)
+  form = Form { bands: [Band { is_wanted: false, target: 20, neighbor: none }; 5] }
+  screen = opening(form).go_to(:name)
   expect screen.shows("No filter is chosen.") and not screen.shows("Noise in")
 }
 
@@ -116,9 +116,9 @@ test "in the upper fields, the noise panel is for the last filter changed, or th
   wanted: [Bool; 5],
   visits: [(Filter, Column, Edit); 4],
 ) {
-  var asked = Form {}
-  for at, is_wanted in wanted { asked.bands[at].is_wanted = is_wanted }
-  var screen = opening(asked), last_changed = Filter.r
+  var form = Form {}
+  for at, is_wanted in wanted { form.bands[at].is_wanted = is_wanted }
+  var screen = opening(form), last_changed = Filter.r
   for (row, column, action) in visits {
     places: List<Field> = [:wanted(row), :target(row), :neighbor(row), :goal(row), :awarded]
     screen = screen.go_to(places[column])

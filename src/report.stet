@@ -17,15 +17,15 @@ pub fn text(planned: Request) -> Text {
 }
 
 fn heading(planned: Request) -> Text {
-  asked = planned.working
-  name = if asked.name.is_empty() { "an unnamed target" } else { asked.name }
+  working = planned.working
+  name = if working.name.is_empty() { "an unnamed target" } else { working.name }
   var lines = "EXPOSURE REQUEST for {name}\n{instrument.title}\n\n{wording.verdict(planned)}\n"
   for refusal in planned.refusals {
     filter = refusal.filter
     lines.add(
-      "S/N {asked.band(filter).goal} can't be reached in {filter.name}, so it's left out.\n"
+      "S/N {working.band(filter).goal} can't be reached in {filter.name}, so it's left out.\n"
     )
-    lines.add("  {wording.reason(asked, filter, refusal.obstacle)}\n")
+    lines.add("  {wording.reason(working, filter, refusal.obstacle)}\n")
   }
 
   for filter in planned.lowered() { lines.add(lowering(planned, filter)) }
@@ -42,11 +42,11 @@ fn uneven_warning(filter: Filter) -> Text {
 }
 
 fn lowering(planned: Request, filter: Filter) -> Text {
-  entered = planned.entered.band(filter).goal
-  working = planned.working.band(filter).goal
-  var lines = "The goal in {filter.name} was lowered from {entered} to {working}.\n"
+  entered_goal = planned.entered.band(filter).goal
+  working_goal = planned.working.band(filter).goal
+  var lines = "The goal in {filter.name} was lowered from {entered_goal} to {working_goal}.\n"
   if plan.choose(planned.entered, filter) is :unreachable(obstacle) {
-    lines.add("  No award could buy S/N {entered} in {filter.name}.\n")
+    lines.add("  No award could buy S/N {entered_goal} in {filter.name}.\n")
     lines.add("  {wording.reason(planned.entered, filter, obstacle)}\n")
   }
 
@@ -59,30 +59,30 @@ fn fitted_goals(planned: Request) -> Text {
   if planned.runs.is_empty() { return notice }
   var rows: List<List<Text>> = [["Filter", "Entered goal", "Working goal"]]
   for run in planned.runs {
-    entered = planned.entered.band(run.filter)
+    band = planned.entered.band(run.filter)
     var row: List<Text> = [
       run.filter.name,
-      "{entered.goal}",
+      "{band.goal}",
       "{planned.working.band(run.filter).goal}",
     ]
-    if entered.is_held { row.push("held") }
+    if band.is_held { row.push("held") }
     rows.push(row)
   }
 
   notice + unicode.format_table(rows, [:left, :right, :right])
 }
 
-fn setup(asked: Form) -> Text {
-  sky = asked.sky
+fn setup(working: Form) -> Text {
+  sky = working.sky
   sharpest = min(sky.seeing_from, sky.seeing_to)
   lowest = min(sky.airmass_from, sky.airmass_to)
-  offsets = asked.pattern.offsets().map(((east, north)) => "({east},{north})")
+  offsets = working.pattern.offsets().map(((east, north)) => "({east},{north})")
   rows: List<List<Text>> = [
     ["Seeing", "{sharpest} to {max(sky.seeing_from, sky.seeing_to)} arcsec"],
     ["Airmass", "{lowest} to {max(sky.airmass_from, sky.airmass_to)}"],
     ["Sky", "{sky.moon.name}, with up to {sky.cloud} mag of cloud"],
-    ["Readout", asked.readout.name],
-    ["Pattern", "{asked.pattern.name}, in arcsec east and north of the target:"],
+    ["Readout", working.readout.name],
+    ["Pattern", "{working.pattern.name}, in arcsec east and north of the target:"],
     ["", offsets.join(" ")],
     ["Caution", "Sharper seeing, a lower airmass or more moon may overload pixels."],
   ]
@@ -90,16 +90,16 @@ fn setup(asked: Form) -> Text {
 }
 
 fn estimates(planned: Request) -> Text {
-  asked = planned.working
+  working = planned.working
   var rows: List<List<Text>> = [
     ["Filter", "Target", "Neighbor", "Goal", "S/N", "Signal", "Noise", "Peak", "Main noise"],
     ["", "mag", "mag", "", "", "e-", "e-"],
   ]
-  for filter in Filter.all.filter(each => asked.band(each).is_wanted) {
-    band = asked.band(filter)
+  for filter in Filter.all.filter(each => working.band(each).is_wanted) {
+    band = working.band(filter)
     neighbor = if band.neighbor is some(magnitude) { "{magnitude}" } else { "none" }
-    entered: List<Text> = [filter.name, "{band.target}", neighbor, "{band.goal}"]
-    rows.push(entered + outcome(planned, filter))
+    given: List<Text> = [filter.name, "{band.target}", neighbor, "{band.goal}"]
+    rows.push(given + outcome(planned, filter))
   }
 
   unicode.format_table(rows, [:left, :right, :right, :right, :right, :right, :right, :right])
@@ -147,15 +147,15 @@ fn sequence(planned: Request) -> Text {
   unicode.format_table(rows, [:right, :right, :right])
 }
 
-fn instruction(asked: Form, action: Action) -> Text {
+fn instruction(working: Form, action: Action) -> Text {
   match action {
     :acquire => "Acquire the target and a guide star"
     :change_filter(filter) => "Change to filter {filter.name}"
-    :expose(run) if asked.pattern is :stare =>
+    :expose(run) if working.pattern is :stare =>
       "Expose {wording.exposures(run.exposures)} without moving"
     :expose(run) => {
-      cycles = wording.cycles(asked, run.exposures)
-      "Expose {wording.exposures(run.exposures)}: {cycles} of the {asked.pattern.name} pattern"
+      cycles = wording.cycles(working, run.exposures)
+      "Expose {wording.exposures(run.exposures)}: {cycles} of the {working.pattern.name} pattern"
     }
   }
 }

@@ -6,9 +6,9 @@ import ./request { FilterRun }
 import ./samples { Sample }
 
 test "a whole request" {
-  var asked = Form { name: "NGC 1300 tail" }
-  asked.bands[4] = Band { target: 22.9, neighbor: 9 }
-  expect text(Request(asked)) == """
+  var form = Form { name: "NGC 1300 tail" }
+  form.bands[4] = Band { target: 22.9, neighbor: 9 }
+  expect text(Request(form)) == """
     EXPOSURE REQUEST for NGC 1300 tail
     Kestrel imager, 2.5 m telescope
 
@@ -56,7 +56,7 @@ test "a whole request" {
 }
 
 test "a request with no filters has a setup, and no steps" {
-  asked = Form {
+  form = Form {
     pattern: :pair,
     readout: :fast,
     sky: Sky {
@@ -70,7 +70,7 @@ test "a request with no filters has a setup, and no steps" {
     bands: [Band { is_wanted: false, target: 20, neighbor: none }; 5],
   }
 
-  expect text(Request(asked)) == """
+  expect text(Request(form)) == """
     EXPOSURE REQUEST for an unnamed target
     Kestrel imager, 2.5 m telescope
 
@@ -103,29 +103,29 @@ table printed_offsets(pattern: Pattern) -> Str {
 test "the setup is the one that was planned for, with each range from low to high" (
   sample: Sample,
 ) {
-  asked = sample.form()
-  sky = asked.sky
+  form = sample.form()
+  sky = form.sky
   seeing = [sky.seeing_from, sky.seeing_to].sorted()
   airmass = [sky.airmass_from, sky.airmass_to].sorted()
-  lines = printed(Request(asked))
+  lines = printed(Request(form))
   first = lines.find_where(line => line.starts_with("Seeing")) else panic("there's no setup")
   expect lines[first..first + 6].join("\n") == """
     Seeing {seeing[0]} to {seeing[1]} arcsec
     Airmass {airmass[0]} to {airmass[1]}
     Sky {sky.moon.name}, with up to {sky.cloud} mag of cloud
-    Readout {asked.readout.name}
-    Pattern {asked.pattern.name}, in arcsec east and north of the target:
-    {printed_offsets(asked.pattern)}
+    Readout {form.readout.name}
+    Pattern {form.pattern.name}, in arcsec east and north of the target:
+    {printed_offsets(form.pattern)}
     """
 }
 
 test "each wanted filter has a row, with what was entered and what its plan gives" (
   sample: Sample,
 ) {
-  asked = sample.form()
-  lines = printed(Request(asked))
+  form = sample.form()
+  lines = printed(Request(form))
   for filter in Filter.all {
-    band = asked.band(filter)
+    band = form.band(filter)
     rows = lines.filter(line => line.starts_with("{filter.name} "))
     warning = lines.find_where(line => line.contains("reached in {filter.name},"))
     if not band.is_wanted {
@@ -135,51 +135,51 @@ test "each wanted filter has a row, with what was entered and what its plan give
 
     neighbor = band.neighbor.map(star => "{star}") else "none"
     entered = "{filter.name} {band.target} {neighbor} {band.goal}"
-    match plan.choose(asked, filter) {
+    match plan.choose(form, filter) {
       :exposures(taken) => {
-        budget = wording.budget(asked, filter, taken)
+        budget = wording.budget(form, filter, taken)
         figures =
           "{wording.ratio(budget)} {budget.signal().to_fixed(0)} {budget.noise().to_fixed(0)}"
-        peak = wording.peak(asked, filter, taken)
+        peak = wording.peak(form, filter, taken)
         expect rows == ["{entered} {figures} {peak} {budget.dominant().title}"] and warning is none
       }
       :unreachable(obstacle) => {
         at = warning else panic("an unreachable filter isn't reported")
         expect rows == ["{entered} - - - - unreachable"]
         expect lines[at] == "S/N {band.goal} can't be reached in {filter.name}, so it's left out."
-        expect lines[at + 1] == wording.reason(asked, filter, obstacle)
+        expect lines[at + 1] == wording.reason(form, filter, obstacle)
       }
     }
   }
 }
 
 // Each filter that's given a clear distance, with that distance.
-fn printed_distances(asked: Form) -> List<Text> {
-  printed(Request(asked)).filter_map(line => match line.words().list() {
+fn printed_distances(form: Form) -> List<Text> {
+  printed(Request(form)).filter_map(line => match line.words().list() {
     ["Clear", "distance", "in", filter, .., distance, "arcsec", "away."] => "{filter} {distance}"
     else => none
   })
 }
 
 test "a filter that has no clear distance leaves the others theirs" {
-  var asked = Form {}
-  asked.bands[2].neighbor = each(30, none, 5)
-  expect printed_distances(asked) == ["g: 3.7", "i: 3.4"]
+  var form = Form {}
+  form.bands[2].neighbor = each(30, none, 5)
+  expect printed_distances(form) == ["g: 3.7", "i: 3.4"]
 }
 
 test "with no neighbor in the filters that are planned, nothing is said of distance" {
-  var asked = Form {}
-  for at in 1..=3 { asked.bands[at].neighbor = none }
-  expect not ["distance", "away"].any(word => text(Request(asked)).contains(word))
+  var form = Form {}
+  for at in 1..=3 { form.bands[at].neighbor = none }
+  expect not ["distance", "away"].any(word => text(Request(form)).contains(word))
 }
 
 test "just the planned filters are given their clear distances" (sample: Sample) {
-  asked = sample.form()
+  form = sample.form()
   planned = Filter.all.filter(
-    filter => asked.band(filter).is_wanted and plan.choose(asked, filter) is :exposures(_)
+    filter => form.band(filter).is_wanted and plan.choose(form, filter) is :exposures(_)
   )
-  expect printed_distances(asked)
-    == planned.filter_map(filter => "{filter.name}: {try clearance.distance(asked, filter)}")
+  expect printed_distances(form)
+    == planned.filter_map(filter => "{filter.name}: {try clearance.distance(form, filter)}")
 }
 
 fn read_number(shown: Str) -> Int { shown.to_int() else panic("that isn't a number") }
@@ -241,19 +241,19 @@ fn Operator.expose(edit self, count: Int, seconds: Int) {
 }
 
 test "an operator who follows the printed steps takes what was planned, on time" (sample: Sample) {
-  asked = sample.form()
-  planned = Request(asked)
+  form = sample.form()
+  planned = Request(form)
   lines = printed(planned)
   var operator = Operator {
-    readout_seconds: if asked.readout is :slow { 42 } else { 12 },
-    points: printed_offsets(asked.pattern).words().count(),
+    readout_seconds: if form.readout is :slow { 42 } else { 12 },
+    points: printed_offsets(form.pattern).words().count(),
   }
 
   steps = lines.filter(line => line.words().first()?.to_int() is not none)
   for index, line in steps {
     words = line.words().list()
     start = operator.now()
-    operator.follow(words[3..], asked.pattern)
+    operator.follow(words[3..], form.pattern)
     expect read_number(words[0]) == index + 1
     expect read_clock(words[1]) == start and read_clock(words[2]) == operator.now() - start
   }
@@ -262,7 +262,7 @@ test "an operator who follows the printed steps takes what was planned, on time"
   if steps.is_empty() { return }
 
   expect lines.has("{clock(operator.now())} Done") and lines.has("Total {clock(operator.now())}")
-  expect lines.has("Awarded {clock(asked.awarded.units * 3600 / 100)}")
+  expect lines.has("Awarded {clock(form.awarded.units * 3600 / 100)}")
   for title, seconds in operator.spent { expect lines.has("{title} {clock(seconds)}") }
 }
 

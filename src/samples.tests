@@ -12,7 +12,7 @@ pub type Sample = extreme(Form) | typical(seed: u32)
 pub fn Sample.form(self) -> Form {
   match self {
     // A generated name may hold line breaks, which can't be typed or pasted.
-    :extreme(asked) => Form { ..asked, name: "", is_fitting: false }
+    :extreme(form) => Form { ..form, name: "", is_fitting: false }
     :typical(seed) => typical_form(seed)
   }
 }
@@ -21,7 +21,7 @@ pub fn Sample.fitting_form(self) -> Form { Form { ..@form(), is_fitting: true } 
 
 fn typical_form(seed: u32) -> Form {
   var rng = random.new(seed)
-  var asked = Form {
+  var form = Form {
     awarded: between(edit rng, 0, 8),
     pattern: Pattern.all[rng.below(Pattern.all.size)],
     readout: Readout.all[rng.below(Readout.all.size)],
@@ -35,7 +35,7 @@ fn typical_form(seed: u32) -> Form {
     },
   }
 
-  for edit band in asked.bands {
+  for edit band in form.bands {
     band = Band {
       is_wanted: rng.chance(0.5),
       target: between(edit rng, 17, 24),
@@ -44,8 +44,8 @@ fn typical_form(seed: u32) -> Form {
     }
   }
 
-  for edit band in asked.bands { band.is_held = rng.chance(0.2) }
-  asked
+  for edit band in form.bands { band.is_held = rng.chance(0.2) }
+  form
 }
 
 fn between(edit rng: random.Rng, low: Hundredths, high: Hundredths) -> Hundredths {

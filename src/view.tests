@@ -32,12 +32,12 @@ test "a screen that's too small still has the other pages, and q" {
   expect after("q", size: (79, 16)).has_quit
 }
 
-test "any form can be drawn at any size" (asked: Form, columns: u8, rows: u8) {
-  _ = opening(asked, (Int(columns), Int(rows)))
+test "any form can be drawn at any size" (form: Form, columns: u8, rows: u8) {
+  _ = opening(form, (Int(columns), Int(rows)))
 }
 
-test "nothing is cut off at the standard size" (asked: Form) {
-  expect not opening(Form { ..asked, name: "" }).shows("…")
+test "nothing is cut off at the standard size" (form: Form) {
+  expect not opening(Form { ..form, name: "" }).shows("…")
 }
 
 test "the request has a page, which scrolls to its end" {
@@ -60,11 +60,11 @@ test "an unreachable filter's row isn't wrapped on the request's page" {
 }
 
 test "an unreachable filter's row isn't wrapped beside seven digits of noise" {
-  var asked = Form { pattern: :grid, sky: Sky { seeing_from: 5, seeing_to: 5, moon: :bright } }
-  asked.bands[1] = Band { target: 17.5, neighbor: none, goal: 299 }
-  asked.bands[2].neighbor = 5
-  asked.bands[3].is_wanted = false
-  rows = after("r", asked).frame.text().lines().map(line => line.trim_prefix("│").trim())
+  var form = Form { pattern: :grid, sky: Sky { seeing_from: 5, seeing_to: 5, moon: :bright } }
+  form.bands[1] = Band { target: 17.5, neighbor: none, goal: 299 }
+  form.bands[2].neighbor = 5
+  form.bands[3].is_wanted = false
+  rows = after("r", form).frame.text().lines().map(line => line.trim_prefix("│").trim())
   expect rows.any(
     row => row.starts_with("g ") and row.contains("299.0") and row.contains("1512940")
   )
@@ -72,11 +72,11 @@ test "an unreachable filter's row isn't wrapped beside seven digits of noise" {
 }
 
 // Checks the table's headings and each filter's row, and returns the width of the widest.
-fn expect_whole_rows(asked: Form) -> Int {
-  lines = report.text(Request(asked)).lines().map(line => "{line}")
+fn expect_whole_rows(form: Form) -> Int {
+  lines = report.text(Request(form)).lines().map(line => "{line}")
   top = lines.find_where(line => line.starts_with("Filter  Target")) else return 0
-  rows = lines[top..top + 2 + asked.bands.count(band => band.is_wanted)]
-  screen = after("r" + down.repeat(top), asked)
+  rows = lines[top..top + 2 + form.bands.count(band => band.is_wanted)]
+  screen = after("r" + down.repeat(top), form)
   for row in rows { expect screen.shows(row) }
   rows.map(row => row.size).max() else 0
 }
@@ -95,8 +95,8 @@ test "a row with the widest figures is still one line of the request's page" {
   for tenths in 160..=190 {
     band = Band { target: Hundredths.units(tenths * 10), neighbor: none, goal: 299 }
     dazzled = Band { ..band, neighbor: 0 }
-    asked = Form { pattern: :grid, sky, bands: [band, band, dazzled, band, band] }
-    widest = max(widest, expect_whole_rows(asked))
+    form = Form { pattern: :grid, sky, bands: [band, band, dazzled, band, band] }
+    widest = max(widest, expect_whole_rows(form))
   }
 
   expect widest == 77
@@ -104,15 +104,15 @@ test "a row with the widest figures is still one line of the request's page" {
 
 test "while fitting, the widest figures still fit the form and the request's page" {
   band = Band { target: each(16, 17.5, 18, 19), neighbor: none, goal: 1000 }
-  asked = Form {
+  form = Form {
     awarded: 1000,
     pattern: :grid,
     sky: Sky { seeing_from: 5, seeing_to: 5, moon: each(:dark, :bright) },
     bands: [band, band, Band { ..band, is_held: true }, band, band],
   }
 
-  expect not after("f", asked).shows("…")
-  _ = expect_whole_rows(Form { ..asked, is_fitting: true })
+  expect not after("f", form).shows("…")
+  _ = expect_whole_rows(Form { ..form, is_fitting: true })
 }
 
 test "the instrument's tables fit on a standard screen" {

@@ -11,9 +11,9 @@ fn verdict_for(g: Band, r: Band, awarded: form.Hours) -> Text {
 }
 
 fn reason_for(band: Band, pattern: instrument.Pattern = :box) -> Text {
-  asked = Form { pattern, bands: [band; 5] }
-  :unreachable(obstacle) = plan.choose(asked, :r) else panic("it has a plan")
-  reason(asked, :r, obstacle)
+  form = Form { pattern, bands: [band; 5] }
+  :unreachable(obstacle) = plan.choose(form, :r) else panic("it has a plan")
+  reason(form, :r, obstacle)
 }
 
 test "the verdict compares the total with the award" {
@@ -69,9 +69,9 @@ test "a star that's blamed overloads the detector by itself, and both are only i
   stars = near_the_limit(filter, sky)
   for target in stars {
     for neighbor in stars {
-      asked = Form { sky, bands: [Band { target, neighbor }; 5] }
-      :unreachable(obstacle) = plan.choose(asked, filter) else continue
-      said = reason(asked, filter, obstacle)
+      form = Form { sky, bands: [Band { target, neighbor }; 5] }
+      :unreachable(obstacle) = plan.choose(form, filter) else continue
+      said = reason(form, filter, obstacle)
       if said.starts_with("The target overloads") {
         expect is_too_bright_alone(target, filter, sky)
       } else if said.starts_with("The neighbor overloads") {
@@ -87,13 +87,13 @@ test "a star that's blamed overloads the detector by itself, and both are only i
 test "the best S/N of a target that's too faint is its own filter's, and is under the goal" (
   sample: Sample,
 ) {
-  asked = sample.form()
-  for refusal in Request(asked).refusals {
+  form = sample.form()
+  for refusal in Request(form).refusals {
     :too_faint(most) = refusal.obstacle else continue
-    best = ratio(budget(asked, refusal.filter, most))
+    best = ratio(budget(form, refusal.filter, most))
     expect (Tenths.read(best) else panic("that isn't a ratio")).units
-      < asked.band(refusal.filter).goal * 10
-    expect reason(asked, refusal.filter, refusal.obstacle)
+      < form.band(refusal.filter).goal * 10
+    expect reason(form, refusal.filter, refusal.obstacle)
       == "The most that can be taken, {most.count} × {most.seconds} s, gives only S/N {best}."
   }
 }
@@ -110,22 +110,22 @@ test "a goal that's too high is given the limit that it met" {
 test "the longest verdicts fit on a line" {
   slow = Band { target: 28.6, neighbor: none, goal: 4 }
   others = each(slow, dazzled)
-  asked = Form { awarded: each(0, 100, 1000), bands: [others, others, slow, others, others] }
-  expect Request(asked).total_seconds() > 100 * 3600
-  expect verdict(Request(asked)).size <= 80
+  form = Form { awarded: each(0, 100, 1000), bands: [others, others, slow, others, others] }
+  expect Request(form).total_seconds() > 100 * 3600
+  expect verdict(Request(form)).size <= 80
 }
 
 test "a plan's S/N is shown rounded down, and its peak pixel rounded up" (sample: Sample) {
-  asked = sample.form()
-  for run in Request(asked).runs {
-    band = asked.band(run.filter)
-    noise_budget = budget(asked, run.filter, run.exposures)
+  form = sample.form()
+  for run in Request(form).runs {
+    band = form.band(run.filter)
+    noise_budget = budget(form, run.filter, run.exposures)
     shown = Tenths.read(ratio(noise_budget)) else panic("that isn't a ratio")
     expect shown.units >= band.goal * 10
     expect F64(shown) <= noise_budget.signal_to_noise() < F64(shown) + 0.1
 
-    electrons = saturation.peak_electrons(run.filter, band, asked.sky, run.exposures.seconds)
-    percent = peak(asked, run.filter, run.exposures).trim_suffix("%").to_int()
+    electrons = saturation.peak_electrons(run.filter, band, form.sky, run.exposures.seconds)
+    percent = peak(form, run.filter, run.exposures).trim_suffix("%").to_int()
       else panic("that isn't a percentage")
     expect percent <= 100 and (percent - 1) * 900 < electrons <= percent * 900
   }
@@ -154,13 +154,13 @@ test "the verdict's figures are the total, the award and the difference" (sample
 
 test "the rest of an incomplete request fits an award that it fills exactly" {
   quick = Band { target: 21.83, neighbor: none, goal: 10 }
-  asked = Form {
+  form = Form {
     pattern: :stare,
     awarded: 0.11,
     bands: [unwanted, dazzled, quick, unwanted, unwanted],
   }
 
-  expect verdict(Request(asked)) == "INCOMPLETE: g unreachable. The rest fits: 0:06:36 of 0:06:36."
+  expect verdict(Request(form)) == "INCOMPLETE: g unreachable. The rest fits: 0:06:36 of 0:06:36."
 }
 
 fn fitted_verdict_for(g: Band, r: Band, awarded: form.Hours) -> Text {
