@@ -25,7 +25,7 @@ pub fn show(state: App, rows: Int) {
 
   ui.panel(filters_title(state.entered), padding: (1, 0), () => filters(state))
   if rows >= rows_needed + noise_panel.height {
-    noise_panel.show(state.request.working, state.watched_filter())
+    noise_panel.show(state.request, state.watched_filter())
   }
 }
 
@@ -77,7 +77,7 @@ fn filters(state: App) {
       cell(state, :goal(filter), 7),
       working_goal(state.request, filter),
       note("│"),
-      outcome(state.request.working, filter),
+      outcome(state.request, filter),
     ])
   }
 }
@@ -85,7 +85,7 @@ fn filters(state: App) {
 // What becomes of the goal that's entered beside it. A held goal stays equal to that.
 fn working_goal(planned: Request, filter: Filter) -> Run {
   is_held = planned.entered.band(filter).is_held
-  is_fitted = planned.entered.is_fitting and planned.runs.any(run => run.filter == filter)
+  is_fitted = planned.entered.is_fitting and planned.outcome(filter) is some(:exposures(_))
   goal = planned.working.band(filter).goal
   text = match (is_fitted, is_held) {
     (true, true) => "= {goal}"
@@ -98,17 +98,17 @@ fn working_goal(planned: Request, filter: Filter) -> Run {
   Run { text: unicode.pad_end(text, 5), style: Style { color, bold: true } }
 }
 
-fn outcome(working: Form, filter: Filter) -> Run {
-  if not working.band(filter).is_wanted { return plain("") }
-  match plan.choose(working, filter) {
-    :exposures(taken) => {
-      budget = wording.budget(working, filter, taken)
+fn outcome(planned: Request, filter: Filter) -> Run {
+  match planned.outcome(filter) {
+    none => plain("")
+    some(:exposures(taken)) => {
+      budget = wording.budget(planned.working, filter, taken)
       exposures = unicode.pad_start(wording.exposures(taken), 11)
       ratio = wording.ratio(budget).pad_start(6)
-      time = wording.clock(plan.duration(working, taken)).pad_start(10)
+      time = wording.clock(plan.duration(planned.working, taken)).pad_start(10)
       plain("{exposures}{ratio}{time}  {budget.dominant().title}")
     }
-    :unreachable(obstacle) => {
+    some(:unreachable(obstacle)) => {
       cause = match obstacle {
         :too_bright => "overloads the detector"
         :flat_field => "beyond the flat field"

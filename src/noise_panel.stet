@@ -7,6 +7,7 @@ import ./form { Form }
 import ./instrument { Filter }
 import ./noise { Budget, Exposures, Source }
 import ./plan { Obstacle }
+import ./request { Request }
 import ./wording
 
 // One row for each source, and the border.
@@ -14,18 +15,18 @@ pub const height = 7
 
 const bar_width = 20
 
-pub fn show(working: Form, watched: Filter?) {
+pub fn show(planned: Request, watched: Filter?) {
   filter = watched else return panel("Noise", () => ui.text("No filter is chosen."))
   title = "Noise in {filter.name}, by share of the variance"
-  if not working.band(filter).is_wanted {
-    notice = "Filter {filter.name} isn't in the request. Set Use to yes to plan it."
-    return panel(title, () => ui.text(notice))
-  }
-
-  match plan.choose(working, filter) {
-    :exposures(taken) =>
+  working = planned.working
+  match planned.outcome(filter) {
+    none => {
+      notice = "Filter {filter.name} isn't in the request. Set Use to yes to plan it."
+      panel(title, () => ui.text(notice))
+    }
+    some(:exposures(taken)) =>
       panel(title + condition(working, filter), () => breakdown(working, filter, taken))
-    :unreachable(obstacle) => panel(title, () => explanation(working, filter, obstacle))
+    some(:unreachable(obstacle)) => panel(title, () => explanation(working, filter, obstacle))
   }
 }
 

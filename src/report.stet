@@ -106,14 +106,13 @@ fn estimates(planned: Request) -> Text {
 }
 
 fn outcome(planned: Request, filter: Filter) -> List<Text> {
-  run = planned.runs.first_where(run => run.filter == filter)
-    else return ["-", "-", "-", "-", "unreachable"]
-  budget = wording.budget(planned.working, filter, run.exposures)
+  some(:exposures(taken)) = planned.outcome(filter) else return ["-", "-", "-", "-", "unreachable"]
+  budget = wording.budget(planned.working, filter, taken)
   [
     wording.ratio(budget),
     budget.signal().to_fixed(0),
     budget.noise().to_fixed(0),
-    wording.peak(planned.working, filter, run.exposures),
+    wording.peak(planned.working, filter, taken),
     budget.dominant().title,
   ]
 }

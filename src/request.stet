@@ -3,7 +3,7 @@ import ./fit
 import ./form { Form }
 import ./instrument { Filter }
 import ./noise { Exposures }
-import ./plan { Obstacle }
+import ./plan { Obstacle, Plan }
 
 // The exposures through one filter.
 pub data FilterRun { filter: Filter, exposures: Exposures }
@@ -96,6 +96,22 @@ pub fn Request.new(entered: Form) -> Request {
   }
 
   Request { entered, working, runs, refusals }
+}
+
+// What became of a filter, or none if it isn't wanted. The screen and the report both read this.
+pub fn Request.outcome(self, filter: Filter) -> Plan? {
+  claim match result {
+    some(:exposures(exposures)) => @runs.has(FilterRun { filter, exposures })
+    some(:unreachable(obstacle)) => @refusals.has(Refusal { filter, obstacle })
+    none => not @working.band(filter).is_wanted
+  }
+
+  if @runs.first_where(run => run.filter == filter) is some(run) {
+    return :exposures(run.exposures)
+  }
+
+  refusal = try @refusals.first_where(refusal => refusal.filter == filter)
+  :unreachable(refusal.obstacle)
 }
 
 // The operator's sequence. The wheel may be anywhere at the start, so the first filter is changed

@@ -38,6 +38,20 @@ test "an unreachable filter is left out, and the request is incomplete however l
   expect request.steps() == Request(only_r).steps() and request.verdict() == :incomplete
 }
 
+test "a wanted filter's outcome is the plan for its working goal, and no other has one" (
+  sample: Sample,
+  is_fitting: Bool,
+) {
+  request = Request(Form { ..sample.form(), is_fitting })
+  for filter in Filter.all {
+    if request.entered.band(filter).is_wanted {
+      expect request.outcome(filter) == plan.choose(request.working, filter)
+    } else {
+      expect request.outcome(filter) is none
+    }
+  }
+}
+
 test "a form with no filters takes no time" {
   request = Request(Form { bands: [unwanted; 5] })
   expect request.steps() == [] and request.total_seconds() == 0 and request.verdict() == :empty
