@@ -1,5 +1,5 @@
 // What the astronomer could change to get past an obstacle.
-import ./form { Form, Sky, sharpest_seeing, softest_seeing }
+import ./form { Form, Sky, min_seeing, max_seeing }
 import ./instrument { Filter, Hundredths, Pattern }
 import ./plan { Obstacle }
 
@@ -22,7 +22,7 @@ pub fn text(form: Form, filter: Filter, obstacle: Obstacle) -> Str {
 }
 
 fn softer_seeing_helps(form: Form, filter: Filter) -> Bool {
-  sky = Sky { ..form.sky, seeing_from: softest_seeing, seeing_to: softest_seeing }
+  sky = Sky { ..form.sky, seeing_from: max_seeing, seeing_to: max_seeing }
   plan.longest_allowed(Form { ..form, sky }, filter) > 0
 }
 
@@ -40,8 +40,7 @@ fn lower_goal_helps(form: Form, filter: Filter) -> Bool {
 
 // The sharpest seeing isn't always the best, since it shortens the exposures that are safe.
 fn better_sky_helps(form: Form, filter: Filter) -> Bool {
-  feared = max(form.sky.seeing_from, form.sky.seeing_to)
-  for hundredths in sharpest_seeing.units..=feared.units {
+  for hundredths in min_seeing.units..=form.sky.softest_seeing().units {
     seeing = Hundredths.units(hundredths)
     sky = Sky {
       seeing_from: seeing,

@@ -20,7 +20,7 @@ pub fn distance(form: Form, filter: Filter) -> Tenths? {
   widths = 1.0 + (excess.log2() / 4.0).sqrt()
 
   // This starts from whole numbers, so that a distance of exactly 2.2 isn't rounded up to 2.3.
-  width = light.image_width(filter, max(form.sky.seeing_from, form.sky.seeing_to))
+  width = light.image_width(filter, form.sky.softest_seeing())
   units_per_tenth = light.width_units * instrument.pixels_per_arcsecond / 10
   tenths = (F64(width) * widths / F64(units_per_tenth)).ceil()
   Tenths.units(tenths.to_int() else panic("a form's ranges bound the distance"))

@@ -6,10 +6,10 @@ pub type Magnitude = Hundredths where 0 <= it <= 30
 pub type TargetMagnitude = Hundredths where 8 <= it <= 30
 
 // The width at half height of a star's image in r, in arcseconds, as it arrives at the detector.
-pub type Seeing = Hundredths where sharpest_seeing <= it <= softest_seeing
+pub type Seeing = Hundredths where min_seeing <= it <= max_seeing
 
-pub const sharpest_seeing: Hundredths = 0.3
-pub const softest_seeing: Hundredths = 5
+pub const min_seeing: Hundredths = 0.3
+pub const max_seeing: Hundredths = 5
 
 pub type Airmass = Hundredths where 1 <= it <= 3
 
@@ -29,6 +29,13 @@ pub data Sky {
   cloud: Cloud = 0,
   moon: Moon = :dark,
 }
+
+// The detector's limit is judged in the sharpest seeing at the lowest airmass, and the S/N in the
+// softest at the highest. The specs read the ranges for themselves, so a slip here fails a proof.
+pub fn Sky.sharpest_seeing(self) -> Seeing { min(@seeing_from, @seeing_to) }
+pub fn Sky.softest_seeing(self) -> Seeing { max(@seeing_from, @seeing_to) }
+pub fn Sky.lowest_airmass(self) -> Airmass { min(@airmass_from, @airmass_to) }
+pub fn Sky.highest_airmass(self) -> Airmass { max(@airmass_from, @airmass_to) }
 
 // What's known and wanted in one filter.
 pub data Band {

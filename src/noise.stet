@@ -91,9 +91,8 @@ pub fn Aperture.new(form: Form, filter: Filter) -> Aperture {
   }
 
   sky = form.sky
-  airmass = max(sky.airmass_from, sky.airmass_to)
-  star = light.star_at_least(filter, form.band(filter).target, airmass, sky.cloud)
-  pixels = pixels_in_circle(light.image_width(filter, max(sky.seeing_from, sky.seeing_to)))
+  star = light.star_at_least(filter, form.band(filter).target, sky.highest_airmass(), sky.cloud)
+  pixels = pixels_in_circle(light.image_width(filter, sky.softest_seeing()))
   poorest = Aperture {
     target: star * 15 / 16,
     sky: pixels * light.sky_rate(filter, sky.moon),

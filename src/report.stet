@@ -74,12 +74,10 @@ fn fitted_goals(planned: Request) -> Text {
 
 fn setup(working: Form) -> Text {
   sky = working.sky
-  sharpest = min(sky.seeing_from, sky.seeing_to)
-  lowest = min(sky.airmass_from, sky.airmass_to)
   offsets = working.pattern.offsets().map(((east, north)) => "({east},{north})")
   rows: List<List<Text>> = [
-    ["Seeing", "{sharpest} to {max(sky.seeing_from, sky.seeing_to)} arcsec"],
-    ["Airmass", "{lowest} to {max(sky.airmass_from, sky.airmass_to)}"],
+    ["Seeing", "{sky.sharpest_seeing()} to {sky.softest_seeing()} arcsec"],
+    ["Airmass", "{sky.lowest_airmass()} to {sky.highest_airmass()}"],
     ["Sky", "{sky.moon.name}, with up to {sky.cloud} mag of cloud"],
     ["Readout", working.readout.name],
     ["Pattern", "{working.pattern.name}, in arcsec east and north of the target:"],

@@ -48,11 +48,11 @@ data Pixel { charge_per_second: i128, capacity: i128 }
 
 // In the sharpest seeing, at the lowest airmass and with no cloud.
 fn fullest_pixel(filter: Filter, star: Magnitude, beside: Magnitude?, sky: Sky) -> Pixel {
-  airmass = min(sky.airmass_from, sky.airmass_to)
+  airmass = sky.lowest_airmass()
   var stars = light.star_at_most(filter, star, airmass, 0)
   if beside is some(neighbor) { stars += light.star_at_most(filter, neighbor, airmass, 0) }
 
-  width = light.image_width(filter, min(sky.seeing_from, sky.seeing_to))
+  width = light.image_width(filter, sky.sharpest_seeing())
   area = i128(width * width)
   background = light.sky_rate(filter, sky.moon) + light.dark_rate
   Pixel {
