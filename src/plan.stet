@@ -1,5 +1,5 @@
 // Chooses the length and the number of exposures for one filter.
-part plan_proofs
+part plan_specs, plan_proofs
 
 import ./form { Form, Goal }
 import ./instrument { Filter, Pattern }
@@ -15,72 +15,6 @@ pub type Obstacle =
   | flat_field
   // This is the most that can be taken, and it falls short.
   | too_faint(Exposures)
-
-// Whether these exposures would do: they're safe, they finish the pattern and they reach the goal.
-pub spec fn would_do(form: Form, filter: Filter, seconds: Seconds, count: Count) -> Bool {
-  saturation.is_safe(filter, form.band(filter), form.sky, seconds)
-    and count % form.pattern.points == 0
-    and noise.is_deep_enough(form, filter, seconds, count)
-}
-
-// Whether any length and count that the instrument allows would do.
-pub spec fn is_reachable(form: Form, filter: Filter) -> Bool {
-  any seconds: Seconds, count: Count { would_do(form, filter, seconds, count) }
-}
-
-// Whether exposures need no lengthening: they're at least 10 s, or another second isn't safe.
-spec fn is_long_enough(form: Form, filter: Filter, seconds: Seconds) -> Bool {
-  seconds >= 10 or not saturation.is_safe(filter, form.band(filter), form.sky, seconds + 1)
-}
-
-// Whether these are the quickest exposures that would do, however short they are.
-spec fn is_quickest(form: Form, filter: Filter, found: Exposures) -> Bool {
-  would_do(form, filter, found.seconds, found.count) and every seconds: Seconds, count: Count {
-    if would_do(form, filter, seconds, count) { is_no_worse(form, found, seconds, count) }
-  }
-}
-
-// Whether what an obstacle tells the astronomer is so, and none that's listed before it applies.
-spec fn explains(form: Form, filter: Filter, obstacle: Obstacle) -> Bool {
-  band = form.band(filter)
-  can_expose = saturation.is_safe(filter, band, form.sky, 1)
-  precision = instrument.flat_field_precision
-  is_under_ceiling = band.goal * band.goal < precision * precision * form.pattern.points
-  match obstacle {
-    :too_bright => not can_expose
-    :flat_field => can_expose and not is_under_ceiling
-    :too_faint(most) => can_expose and is_under_ceiling and is_the_most(form, filter, most)
-  }
-}
-
-// Whether these are the longest exposures that are safe, and the most that make whole patterns.
-spec fn is_the_most(form: Form, filter: Filter, most: Exposures) -> Bool {
-  most.count % form.pattern.points == 0
-    and most.count + form.pattern.points > instrument.most_exposures
-    and every seconds: Seconds {
-      saturation.is_safe(filter, form.band(filter), form.sky, seconds) == (seconds <= most.seconds)
-    }
-}
-
-// The time from the start of one exposure to the start of the next.
-pub fn cadence(form: Form, seconds: Seconds) -> Int {
-  seconds + form.readout.seconds + offset_seconds(form.pattern)
-}
-
-// The telescope moves after every exposure. The last move of a cycle returns to the first point.
-pub fn offset_seconds(pattern: Pattern) -> Int {
-  if pattern.points > 1 { instrument.offset_seconds } else { 0 }
-}
-
-// The longest exposure that both the detector and the shutter allow, or 0 if there's none.
-pub fn longest_allowed(form: Form, filter: Filter) -> Size {
-  claim result <= instrument.longest_exposure
-  claim every seconds: Seconds {
-    saturation.is_safe(filter, form.band(filter), form.sky, seconds) == (seconds <= result)
-  }
-
-  min(saturation.safe_seconds(filter, form.band(filter), form.sky), instrument.longest_exposure)
-}
 
 pub fn choose(form: Form, filter: Filter) -> Plan {
   claim never panics
@@ -137,15 +71,14 @@ pub fn choose(form: Form, filter: Filter) -> Plan {
   :unreachable(:too_faint(Exposures { seconds: longest, count: most }))
 }
 
-// Short exposures are lengthened so that they're evenly lit, but never past what's safe.
-fn lengthened(exposures: Exposures, longest: Seconds) -> Exposures {
-  shortest = min(instrument.shortest_even_exposure, longest)
-  Exposures { ..exposures, seconds: max(exposures.seconds, shortest) }
-}
+// The longest exposure that both the detector and the shutter allow, or 0 if there's none.
+pub fn longest_allowed(form: Form, filter: Filter) -> Size {
+  claim result <= instrument.longest_exposure
+  claim every seconds: Seconds {
+    saturation.is_safe(filter, form.band(filter), form.sky, seconds) == (seconds <= result)
+  }
 
-// A plan is left this short only when the detector's limit allows no more.
-pub fn may_be_uneven(exposures: Exposures) -> Bool {
-  exposures.seconds < instrument.shortest_even_exposure
+  min(saturation.safe_seconds(filter, form.band(filter), form.sky), instrument.longest_exposure)
 }
 
 // Tries every length, since whole patterns make the time jump about as the length grows. Of two
@@ -188,12 +121,6 @@ fn quickest(form: Form, aperture: Aperture, goal: Goal, longest: Seconds) -> Exp
   best
 }
 
-// Whether `found` is quicker than these exposures, or as quick with exposures at least as long.
-spec fn is_no_worse(form: Form, found: Exposures, seconds: Seconds, count: Count) -> Bool {
-  other = count * cadence(form, seconds)
-  duration(form, found) < other or (duration(form, found) == other and found.seconds >= seconds)
-}
-
 fn fewest_in_whole_patterns(
   aperture: Aperture,
   pattern: Pattern,
@@ -214,39 +141,28 @@ fn fewest_in_whole_patterns(
   Count.of(needed.round_up(pattern.points))
 }
 
+// Short exposures are lengthened so that they're evenly lit, but never past what's safe.
+fn lengthened(exposures: Exposures, longest: Seconds) -> Exposures {
+  shortest = min(instrument.shortest_even_exposure, longest)
+  Exposures { ..exposures, seconds: max(exposures.seconds, shortest) }
+}
+
+// A plan is left this short only when the detector's limit allows no more.
+pub fn may_be_uneven(exposures: Exposures) -> Bool {
+  exposures.seconds < instrument.shortest_even_exposure
+}
+
 // The time that the exposures take, with their readouts and offsets.
 pub fn duration(form: Form, exposures: Exposures) -> Int {
   exposures.count * cadence(form, exposures.seconds)
 }
 
-// Whether two forms observe the same stars in the same way through this filter.
-pub spec fn is_same_observation(form: Form, other: Form, filter: Filter) -> Bool {
-  form.pattern == other.pattern
-    and form.readout == other.readout
-    and form.sky == other.sky
-    and form.band(filter).target == other.band(filter).target
-    and form.band(filter).neighbor == other.band(filter).neighbor
+// The time from the start of one exposure to the start of the next.
+pub fn cadence(form: Form, seconds: Seconds) -> Int {
+  seconds + form.readout.seconds + offset_seconds(form.pattern)
 }
 
-pub proof fn lower_goal_is_no_slower(lower: Form, higher: Form, filter: Filter) {
-  require is_same_observation(lower, higher, filter)
-  require lower.band(filter).goal <= higher.band(filter).goal
-  claim if choose(higher, filter) is :exposures(more) {
-    choose(lower, filter) is :exposures(less) and duration(lower, less) <= duration(higher, more)
-  }
-
-  if choose(higher, filter) is :exposures(more) {
-    prove Aperture(lower, filter) == Aperture(higher, filter)
-    prove longest_allowed(lower, filter) == longest_allowed(higher, filter)
-    noise.lower_goal_is_reached(
-      Aperture(higher, filter),
-      higher.pattern,
-      more.seconds,
-      more.count,
-      lower.band(filter).goal,
-      higher.band(filter).goal,
-    )
-    prove would_do(lower, filter, more.seconds, more.count)
-    prove is_long_enough(lower, filter, more.seconds)
-  }
+// The telescope moves after every exposure. The last move of a cycle returns to the first point.
+pub fn offset_seconds(pattern: Pattern) -> Int {
+  if pattern.points > 1 { instrument.offset_seconds } else { 0 }
 }

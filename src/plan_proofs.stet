@@ -1,6 +1,7 @@
 // Why a lengthened plan reaches its goal, and why no other with exposures as long is quicker.
 //
-// That keeps a lower goal from ever costing more than a higher one, which fitting relies on.
+// That keeps a lower goal from ever costing more than a higher one, which fitting relies on. The
+// proof of that comes last.
 part of plan
 
 proof fn lengthening_wastes_nothing(
@@ -92,4 +93,36 @@ spec fn condensed(form: Form, found: Exposures, other: Exposures) -> Exposures {
   cycles = found.count / form.pattern.points
   kept = cycles - max(cycles / (found.seconds + 1), 1)
   Exposures { seconds: (found.seconds * cycles).ceil_div(kept), count: kept * form.pattern.points }
+}
+
+// Whether two forms observe the same stars in the same way through this filter.
+pub spec fn is_same_observation(form: Form, other: Form, filter: Filter) -> Bool {
+  form.pattern == other.pattern
+    and form.readout == other.readout
+    and form.sky == other.sky
+    and form.band(filter).target == other.band(filter).target
+    and form.band(filter).neighbor == other.band(filter).neighbor
+}
+
+pub proof fn lower_goal_is_no_slower(lower: Form, higher: Form, filter: Filter) {
+  require is_same_observation(lower, higher, filter)
+  require lower.band(filter).goal <= higher.band(filter).goal
+  claim if choose(higher, filter) is :exposures(more) {
+    choose(lower, filter) is :exposures(less) and duration(lower, less) <= duration(higher, more)
+  }
+
+  if choose(higher, filter) is :exposures(more) {
+    prove Aperture(lower, filter) == Aperture(higher, filter)
+    prove longest_allowed(lower, filter) == longest_allowed(higher, filter)
+    noise.lower_goal_is_reached(
+      Aperture(higher, filter),
+      higher.pattern,
+      more.seconds,
+      more.count,
+      lower.band(filter).goal,
+      higher.band(filter).goal,
+    )
+    prove would_do(lower, filter, more.seconds, more.count)
+    prove is_long_enough(lower, filter, more.seconds)
+  }
 }
