@@ -26,7 +26,7 @@ pub fn choose(form: Form, filter: Filter) -> Plan {
   claim if result is :exposures(chosen) {
     is_long_enough(form, filter, chosen.seconds) and any seconds: Seconds {
       is_quickest(form, filter, Exposures { seconds, count: chosen.count })
-        and seconds <= chosen.seconds <= max(seconds, 10)
+        and seconds <= chosen.seconds <= max(seconds, even_seconds)
     }
   }
 
@@ -85,14 +85,11 @@ pub fn longest_allowed(form: Form, filter: Filter) -> Size {
 // that take the same time, the one with longer exposures wins, as it loses less to overheads.
 fn quickest(form: Form, aperture: Aperture, goal: Goal, longest: Seconds) -> Exposures? {
   claim if result is some(found) {
-    found.seconds <= longest
-      and found.count % form.pattern.points == 0
-      and noise.reaches(aperture, form.pattern, found.seconds, found.count, goal)
+    found.seconds <= longest and completes(aperture, form.pattern, goal, found.seconds, found.count)
   }
 
   claim every seconds in 1..=longest, count: Count {
-    if count % form.pattern.points == 0
-        and noise.reaches(aperture, form.pattern, seconds, count, goal) {
+    if completes(aperture, form.pattern, goal, seconds, count) {
       result is some(found) and is_no_worse(form, found, seconds, count)
     }
   }
@@ -101,13 +98,11 @@ fn quickest(form: Form, aperture: Aperture, goal: Goal, longest: Seconds) -> Exp
   for seconds in 1..longest + 1 {
     invariant if best is some(found) {
       found.seconds < seconds
-        and found.count % form.pattern.points == 0
-        and noise.reaches(aperture, form.pattern, found.seconds, found.count, goal)
+        and completes(aperture, form.pattern, goal, found.seconds, found.count)
     }
 
     invariant every tried in 1..seconds, count: Count {
-      if count % form.pattern.points == 0
-          and noise.reaches(aperture, form.pattern, tried, count, goal) {
+      if completes(aperture, form.pattern, goal, tried, count) {
         best is some(found) and is_no_worse(form, found, tried, count)
       }
     }
@@ -127,12 +122,10 @@ fn fewest_in_whole_patterns(
   seconds: Seconds,
   goal: Goal,
 ) -> Count? {
-  claim if result is some(fewest) {
-    fewest % pattern.points == 0 and noise.reaches(aperture, pattern, seconds, fewest, goal)
-  }
+  claim if result is some(fewest) { completes(aperture, pattern, goal, seconds, fewest) }
 
   claim every count: Count {
-    if count % pattern.points == 0 and noise.reaches(aperture, pattern, seconds, count, goal) {
+    if completes(aperture, pattern, goal, seconds, count) {
       result is some(fewest) and fewest <= count
     }
   }

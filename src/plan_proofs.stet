@@ -15,23 +15,22 @@ proof fn lengthening_wastes_nothing(
 
   spec even = lengthened(found, longest)
   claim noise.reaches(aperture, form.pattern, even.seconds, even.count, goal)
-  claim every seconds in min(10, longest)..=longest, count: Count {
-    if completes(form, aperture, goal, seconds, count) { is_no_worse(form, even, seconds, count) }
+  claim every seconds in min(even_seconds, longest)..=longest, count: Count {
+    if completes(aperture, form.pattern, goal, seconds, count) {
+      is_no_worse(form, even, seconds, count)
+    }
   }
 
   noise.as_much_time_in_fewer_is_enough(aperture, form.pattern, found, even, goal)
-  if found.seconds < min(10, longest) {
-    prove every seconds in min(10, longest)..=longest, count: Count {
-      if completes(form, aperture, goal, seconds, count) { is_no_worse(form, even, seconds, count) }
+  if found.seconds < min(even_seconds, longest) {
+    prove every seconds in min(even_seconds, longest)..=longest, count: Count {
+      if completes(aperture, form.pattern, goal, seconds, count) {
+        is_no_worse(form, even, seconds, count)
+      }
     } by {
       short_plan_has_the_fewest(form, aperture, goal, longest, found, Exposures { seconds, count })
     }
   }
-}
-
-// Whether exposures finish the pattern and reach the goal.
-spec fn completes(form: Form, aperture: Aperture, goal: Goal, seconds: Int, count: Int) -> Bool {
-  count % form.pattern.points == 0 and noise.reaches(aperture, form.pattern, seconds, count, goal)
 }
 
 spec fn is_best_up_to(
@@ -42,9 +41,9 @@ spec fn is_best_up_to(
   found: Exposures,
 ) -> Bool {
   found.seconds <= longest
-    and completes(form, aperture, goal, found.seconds, found.count)
+    and completes(aperture, form.pattern, goal, found.seconds, found.count)
     and every seconds in 1..=longest, count: Count {
-      if completes(form, aperture, goal, seconds, count) {
+      if completes(aperture, form.pattern, goal, seconds, count) {
         is_no_worse(form, found, seconds, count)
       }
     }
@@ -61,8 +60,8 @@ proof fn short_plan_has_the_fewest(
   other: Exposures,
 ) {
   require is_best_up_to(form, aperture, goal, longest, found)
-  require found.seconds < min(10, longest) and other.seconds <= longest
-  require completes(form, aperture, goal, other.seconds, other.count)
+  require found.seconds < min(even_seconds, longest) and other.seconds <= longest
+  require completes(aperture, form.pattern, goal, other.seconds, other.count)
   claim found.count <= other.count
 
   if other.count < found.count {
@@ -83,7 +82,7 @@ proof fn short_plan_has_the_fewest(
 spec fn condensed(form: Form, found: Exposures, other: Exposures) -> Exposures {
   opaque
 
-  require found.seconds < 10 and other.count < found.count
+  require found.seconds < even_seconds and other.count < found.count
   require found.count % form.pattern.points == 0 and other.count % form.pattern.points == 0
   claim result.count < found.count and result.count % form.pattern.points == 0
   claim result.seconds * result.count >= found.seconds * found.count

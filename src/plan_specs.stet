@@ -1,6 +1,10 @@
 // The terms that a plan's claims are written in.
 part of plan
 
+// The rule says that exposures are lengthened to 10 s. That's written here again, and not taken
+// from the instrument's tables as the code's is, so that a slip in those fails the proof.
+const even_seconds = 10
+
 // Whether these exposures would do: they're safe, they finish the pattern and they reach the goal.
 pub spec fn would_do(form: Form, filter: Filter, seconds: Seconds, count: Count) -> Bool {
   saturation.is_safe(filter, form.band(filter), form.sky, seconds)
@@ -13,9 +17,21 @@ pub spec fn is_reachable(form: Form, filter: Filter) -> Bool {
   any seconds: Seconds, count: Count { would_do(form, filter, seconds, count) }
 }
 
+// Whether exposures finish the pattern and reach the goal, whether or not they're safe.
+spec fn completes(
+  aperture: Aperture,
+  pattern: Pattern,
+  goal: Goal,
+  seconds: Int,
+  count: Int,
+) -> Bool {
+  count % pattern.points == 0 and noise.reaches(aperture, pattern, seconds, count, goal)
+}
+
 // Whether exposures need no lengthening: they're at least 10 s, or another second isn't safe.
 spec fn is_long_enough(form: Form, filter: Filter, seconds: Seconds) -> Bool {
-  seconds >= 10 or not saturation.is_safe(filter, form.band(filter), form.sky, seconds + 1)
+  seconds >= even_seconds
+    or not saturation.is_safe(filter, form.band(filter), form.sky, seconds + 1)
 }
 
 // Whether these are the quickest exposures that would do, however short they are.
