@@ -55,6 +55,9 @@ fn share_out(entered: Form) -> Shares {
 
     // If the form fits as entered, no goal passes its entered one until all have reached theirs.
     invariant is_on_course(entered, shares)
+
+    // Each step raises a goal or finishes its filter. 1001 is one more than the highest Goal, so a
+    // filter that's still rising counts for at least 1, and finishing it lowers the sum too.
     decreases shares.sum(share => if share.is_rising { 1001 - share.goal } else { 0 })
 
     spec before = shares

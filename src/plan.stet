@@ -19,22 +19,19 @@ pub type Obstacle =
 pub fn choose(form: Form, filter: Filter) -> Plan {
   claim never panics
   claim terminates
-  claim if result is :exposures(chosen) { would_do(form, filter, chosen.seconds, chosen.count) }
-  claim (result is :exposures(_)) == is_reachable(form, filter)
 
-  // It has the quickest plan's count, and its length too unless that's under 10 s.
+  // The astronomer's rules come first. A plan is safe, finishes the pattern and reaches the goal.
+  claim if result is :exposures(chosen) { would_do(form, filter, chosen.seconds, chosen.count) }
+
+  // A goal is called unreachable just when it is, and the obstacle that's named is real.
+  claim (result is :exposures(_)) == is_reachable(form, filter)
+  claim if result is :unreachable(obstacle) { explains(form, filter, obstacle) }
+
+  // A plan has the quickest plan's count, and its length too unless that's under 10 s.
   claim if result is :exposures(chosen) {
     is_long_enough(form, filter, chosen.seconds) and any seconds: Seconds {
       is_quickest(form, filter, Exposures { seconds, count: chosen.count })
         and seconds <= chosen.seconds <= max(seconds, even_seconds)
-    }
-  }
-
-  // It's no slower than any plan that needs no lengthening.
-  claim every seconds: Seconds, count: Count {
-    if would_do(form, filter, seconds, count) and is_long_enough(form, filter, seconds) {
-      result is :exposures(chosen)
-        and chosen.count * cadence(form, chosen.seconds) <= count * cadence(form, seconds)
     }
   }
 
@@ -47,9 +44,17 @@ pub fn choose(form: Form, filter: Filter) -> Plan {
     }
   }
 
-  claim if result is :unreachable(obstacle) { explains(form, filter, obstacle) }
+  // The last two claims are for fitting. A plan is no slower than any that needs no lengthening,
+  // which is why a lower goal never costs more than a higher one.
+  claim every seconds: Seconds, count: Count {
+    if would_do(form, filter, seconds, count) and is_long_enough(form, filter, seconds) {
+      result is :exposures(chosen)
+        and chosen.count * cadence(form, chosen.seconds) <= count * cadence(form, seconds)
+    }
+  }
 
-  // The flat field allows no more, even with the most points.
+  // The flat field keeps S/N under 300 even with the most points. So a goal that has a plan can
+  // be raised by 1, and still be a Goal.
   claim if result is :exposures(_) { form.band(filter).goal < 300 }
 
   band = form.band(filter)
@@ -140,7 +145,8 @@ fn lengthened(exposures: Exposures, longest: Seconds) -> Exposures {
   Exposures { ..exposures, seconds: max(exposures.seconds, shortest) }
 }
 
-// A plan is left this short only when the detector's limit allows no more.
+// Returns true if the exposures are too short to be evenly lit. A plan is left that short only when
+// the detector's limit allows no more.
 pub fn may_be_uneven(exposures: Exposures) -> Bool {
   exposures.seconds < instrument.shortest_even_exposure
 }
