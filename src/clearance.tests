@@ -1,9 +1,9 @@
 import math { pi }
 import ./form { Band, Magnitude, Sky }
-import ./samples { Sample }
+import ./samples { Sample, in_every_filter }
 
 fn distance_for(band: Band, sky: Sky = Sky {}) -> Tenths? {
-  distance(Form { sky, bands: [band; 5] }, :r)
+  distance(in_every_filter(band, sky), :r)
 }
 
 test "each filter has its own distance, for the softest seeing" {

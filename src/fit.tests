@@ -1,6 +1,6 @@
 import ./form { Band, Sky }
 import ./request { Request }
-import ./samples { Sample }
+import ./samples { Sample, fills_its_award }
 
 fn wanted_goals(entered: Form) -> List<Int> {
   working = working_form(Form { ..entered, is_fitting: true })
@@ -14,10 +14,9 @@ test "the goals rise or fall together, to what the award buys" {
 }
 
 test "a goal is raised if that fills the award exactly" {
-  // S/N 10 takes 396 s, which is 0.11 hours.
-  var bands = [Band { is_wanted: false, target: 21.83, neighbor: none }; 5]
-  bands[2].is_wanted = true
-  expect wanted_goals(Form { pattern: :stare, awarded: 0.11, bands }) == [10]
+  var entered = fills_its_award
+  entered.bands[2].goal = 20
+  expect wanted_goals(entered) == [10]
 }
 
 // The rules in README.md and NOTES.md, as written. It plans the whole request again at every step.

@@ -1,15 +1,16 @@
-import ./form { Band, Sky }
+import ./form { Band, Sky, TargetMagnitude }
+import ./samples { in_every_filter }
 
 // Each second gives 1 e- from the target and 3 from the sky, and each readout a variance of 100.
 const simple = Aperture { target: 1_000_000, sky: 3_000_000, dark: 0, readout: 100_000_000 }
 
-fn form_with(target: form.TargetMagnitude, sky: Sky) -> Form {
-  Form { sky, bands: [Band { target, neighbor: none }; 5] }
+fn aperture_for(target: TargetMagnitude, filter: Filter, sky: Sky = Sky {}) -> Aperture {
+  Aperture(in_every_filter(Band { target, neighbor: none }, sky), filter)
 }
 
-fn dominant(form: Form, filter: Filter, seconds: Seconds) -> Source {
+fn dominant(target: TargetMagnitude, filter: Filter, seconds: Seconds) -> Source {
   exposures = Exposures { seconds, count: 4 }
-  Budget { aperture: Aperture(form, filter), pattern: :box, exposures }.dominant()
+  Budget { aperture: aperture_for(target, filter), pattern: :box, exposures }.dominant()
 }
 
 test "the aperture is for the poorest conditions, whichever is entered first" {
@@ -19,7 +20,7 @@ test "the aperture is for the poorest conditions, whichever is entered first" {
   )
 
   // The star is dimmed to the zero point, and a circle of radius 5 has 79 pixels.
-  expect Aperture(form_with(26, sky), :r)
+  expect aperture_for(26, :r, sky)
     == Aperture { target: 937_500, sky: 79 * 5_273_027, dark: 79 * 5_000, readout: 79 * 16_000_000 }
 }
 
@@ -56,10 +57,10 @@ test "no number of exposures reaches the flat field's ceiling" {
 }
 
 test "each regime has its own dominant noise" {
-  expect dominant(form_with(24, Sky {}), :r, 600) == :sky
-  expect dominant(form_with(24, Sky {}), :u, 10) == :readout
-  expect dominant(form_with(18, Sky {}), :r, 2) == :target
-  expect dominant(form_with(15, Sky {}), :r, 30) == :flat_field
+  expect dominant(24, :r, 600) == :sky
+  expect dominant(24, :u, 10) == :readout
+  expect dominant(18, :r, 2) == :target
+  expect dominant(15, :r, 30) == :flat_field
 }
 
 test "the ratio that's shown agrees with the exact count" (
@@ -85,7 +86,7 @@ test "the ratio that's shown agrees with the exact count" (
 }
 
 test "the brightest target with the highest goal doesn't overflow" {
-  aperture = Aperture(form_with(8, Sky { airmass_from: 1, airmass_to: 1 }), :g)
+  aperture = aperture_for(8, :g, Sky { airmass_from: 1, airmass_to: 1 })
   expect aperture.fewest_exposures(:stare, 900, 1000) is none
 }
 

@@ -1,8 +1,8 @@
 // The noise panel's figures, and which filter they're for.
 import ./fields { Field }
-import ./form { Band, Sky }
+import ./form { Sky }
 import ./keyboard { delete, escape }
-import ./samples { Sample }
+import ./samples { Sample, in_every_filter, unwanted }
 import ./saturation
 import ./screen { opening }
 
@@ -91,8 +91,7 @@ test "a value that's changed and changed back has still been changed, but a sign
 }
 
 test "in the upper fields, the noise panel says so if no filter is chosen" {
-  form = Form { bands: [Band { is_wanted: false, target: 20, neighbor: none }; 5] }
-  screen = opening(form).go_to(:name)
+  screen = opening(in_every_filter(unwanted)).go_to(:name)
   expect screen.shows("No filter is chosen.") and not screen.shows("Noise in")
 }
 

@@ -1,41 +1,42 @@
-import ./form { Band, Magnitude, Sky, TargetMagnitude }
+import ./form { Band, Magnitude, Sky }
 import ./noise { Budget }
-import ./samples { Sample }
+import ./samples { Sample, faint, in_every_filter }
 
-fn asking(target: TargetMagnitude, neighbor: Magnitude?, goal: Goal) -> Form {
-  Form { bands: [Band { target, neighbor, goal }; 5] }
+fn chosen_in_r(band: Band, pattern: Pattern = :box) -> Plan {
+  choose(Form { ..in_every_filter(band), pattern }, :r)
 }
 
 fn exposures(count: Count, seconds: Seconds) -> Plan { :exposures(Exposures { seconds, count }) }
 
 // The figures in these two come from a search of every length and count, in floating point.
 test "with no neighbor, one cycle of long exposures is quickest" {
-  expect choose(asking(23.5, none, 20), :r) == exposures(4, 317)
+  expect chosen_in_r(Band { target: 23.5, neighbor: none, goal: 20 }) == exposures(4, 317)
 }
 
 test "a bright neighbor forces more and shorter exposures" {
-  expect choose(asking(23.5, 15.2, 20), :r) == exposures(36, 38)
+  expect chosen_in_r(faint) == exposures(36, 38)
 }
 
 test "an easy goal still gets a whole pattern" {
   pattern = each(Pattern.all)
-  expect choose(Form { ..asking(16, none, 1), pattern }, :r) == exposures(pattern.points, 10)
+  expect chosen_in_r(Band { target: 16, neighbor: none, goal: 1 }, pattern)
+    == exposures(pattern.points, 10)
 }
 
 test "short exposures are lengthened only as far as is safe" {
   (neighbor, seconds): (Magnitude, Seconds) =
     each((11.5, 1), (12, 2), (13, 5), (13.65, 9), (13.7, 10), (13.8, 10))
 
-  expect choose(asking(19, neighbor, 20), :r) == exposures(4, seconds)
+  expect chosen_in_r(Band { target: 19, neighbor, goal: 20 }) == exposures(4, seconds)
 }
 
 test "a target's own light can keep its exposures short" {
-  expect choose(asking(13, none, 20), :r) == exposures(4, 5)
+  expect chosen_in_r(Band { target: 13, neighbor: none, goal: 20 }) == exposures(4, 5)
 }
 
 test "lengthened exposures keep their count, even if that's several cycles" {
   // 8 × 8 s would reach the goal, and 11 s is the longest that's safe.
-  expect choose(asking(21.5, 13.8, 20), :r) == exposures(8, 10)
+  expect chosen_in_r(Band { target: 21.5, neighbor: 13.8, goal: 20 }) == exposures(8, 10)
 }
 
 // The rules in NOTES.md, one after the other: the quickest plan, and then a second at a time.
@@ -64,15 +65,15 @@ test "a plan is the quickest, lengthened if it's short" (sample: Sample, filter:
 }
 
 test "each obstacle is told apart" {
-  expect choose(asking(23.5, 9, 20), :r) == :unreachable(:too_bright)
-  expect choose(asking(8, none, 20), :r) == :unreachable(:too_bright)
-  expect choose(asking(17, none, 200), :r) == :unreachable(:flat_field)
-  expect choose(asking(30, none, 20), :r)
+  expect chosen_in_r(Band { target: 23.5, neighbor: 9, goal: 20 }) == :unreachable(:too_bright)
+  expect chosen_in_r(Band { target: 8, neighbor: none, goal: 20 }) == :unreachable(:too_bright)
+  expect chosen_in_r(Band { target: 17, neighbor: none, goal: 200 }) == :unreachable(:flat_field)
+  expect chosen_in_r(Band { target: 30, neighbor: none, goal: 20 })
     == :unreachable(:too_faint(Exposures { seconds: 900, count: 996 }))
 }
 
 test "more points lift the flat field's ceiling" {
-  expect choose(Form { ..asking(17, none, 200), pattern: :grid }, :r) is :exposures(_)
+  expect chosen_in_r(Band { target: 17, neighbor: none, goal: 200 }, :grid) is :exposures(_)
 }
 
 test "a plan keeps its quality when the night is better than feared" (

@@ -3,7 +3,7 @@ import ./instrument { Pattern }
 import ./noise { Exposures }
 import ./plan
 import ./request { FilterRun }
-import ./samples { Sample }
+import ./samples { Sample, unwanted }
 
 test "a whole request" {
   var form = Form { name: "NGC 1300 tail" }
@@ -67,7 +67,7 @@ test "a request with no filters has a setup, and no steps" {
       cloud: 0.25,
       moon: :bright,
     },
-    bands: [Band { is_wanted: false, target: 20, neighbor: none }; 5],
+    bands: [unwanted; 5],
   }
 
   expect text(Request(form)) == """

@@ -1,11 +1,7 @@
 import ./form { Band, Hours }
-import ./samples { Sample }
+import ./samples { Sample, faint, fills_its_award, in_every_filter, only_in_r, unwanted }
 
-const unwanted = Band { is_wanted: false, target: 20, neighbor: none }
-
-// This needs 36 exposures of 38 s in r.
-const faint = Band { target: 23.5, neighbor: 15.2 }
-const only_r = Form { bands: [unwanted, unwanted, faint, unwanted, unwanted] }
+const only_r = only_in_r(faint)
 
 test "the sequence acquires, changes the filter and exposes" {
   run = FilterRun { filter: :r, exposures: Exposures { seconds: 38, count: 36 } }
@@ -23,11 +19,9 @@ test "a stare has no offsets" {
 }
 
 test "a request fits an award that it fills exactly" {
-  // One exposure of 19 s takes 300 + 35 + 19 + 42 = 396 s, which is 0.11 hours.
-  var form = Form { ..only_r, pattern: :stare, awarded: 0.11 }
-  form.bands[2] = Band { target: 21.83, neighbor: none, goal: 10 }
-  expect Request(form).total_seconds() == 396 and Request(form).verdict() == :fits
-  expect Request(Form { ..form, awarded: 0.1 }).verdict() == :too_long
+  request = Request(fills_its_award)
+  expect request.total_seconds() == 396 and request.verdict() == :fits
+  expect Request(Form { ..fills_its_award, awarded: 0.1 }).verdict() == :too_long
 }
 
 test "an unreachable filter is left out, and the request is incomplete however long the award" {
@@ -53,7 +47,7 @@ test "a wanted filter's outcome is the plan for its working goal, and no other h
 }
 
 test "a form with no filters takes no time" {
-  request = Request(Form { bands: [unwanted; 5] })
+  request = Request(in_every_filter(unwanted))
   expect request.steps() == [] and request.total_seconds() == 0 and request.verdict() == :empty
 }
 

@@ -1,8 +1,29 @@
-// Forms for the generated tests of other modules.
+// The forms that other tests share: some that are fixed, and then those that are generated.
 import random
 import ./form { Band, Form, Sky }
 import ./instrument { Hundredths, Moon, Pattern, Readout }
 import ./request { Request, Verdict }
+
+pub const unwanted = Band { is_wanted: false, target: 20, neighbor: none }
+
+// This needs 36 exposures of 38 s in r.
+pub const faint = Band { target: 23.5, neighbor: 15.2 }
+
+// This neighbor overloads the detector even in 1 s.
+pub const dazzled = Band { target: 23.5, neighbor: 3 }
+
+pub fn in_every_filter(band: Band, sky: Sky = Sky {}) -> Form { Form { sky, bands: [band; 5] } }
+
+pub fn only_in_r(band: Band) -> Form {
+  Form { bands: [unwanted, unwanted, band, unwanted, unwanted] }
+}
+
+// One exposure of 19 s takes 300 + 35 + 19 + 42 = 396 s, which is 0.11 hours.
+pub const fills_its_award = Form {
+  ..only_in_r(Band { target: 21.83, neighbor: none, goal: 10 }),
+  pattern: :stare,
+  awarded: 0.11,
+}
 
 // A generated Form leans toward the ends of its ranges. A typical one is what an astronomer might
 // enter, so most of its filters have plans, of many lengths and counts.

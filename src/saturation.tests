@@ -1,19 +1,19 @@
 import math { pi }
 
-const faint = Band { target: 25, neighbor: 14.4 }
+const beside_bright_star = Band { target: 25, neighbor: 14.4 }
 const overhead = Sky { seeing_from: 1, seeing_to: 2, airmass_from: 1, airmass_to: 2 }
 
 // The neighbor gives 10^4.8 = 63,096 e-/s, and 0.8826 / 25 of that is 2,228. The sky adds 5.
-expect safe_seconds(:r, faint, overhead) == 40
-expect peak_electrons(:r, faint, overhead, 40) == 89_318
+expect safe_seconds(:r, beside_bright_star, overhead) == 40
+expect peak_electrons(:r, beside_bright_star, overhead, 40) == 89_318
 
 test "the sharper seeing and the lower airmass count, whichever is entered first" {
   swapped = Sky { seeing_from: 2, seeing_to: 1, airmass_from: 2, airmass_to: 1 }
-  expect safe_seconds(:r, faint, swapped) == 40
+  expect safe_seconds(:r, beside_bright_star, swapped) == 40
 }
 
 test "cloud earns no longer exposure, since it may clear" {
-  expect safe_seconds(:r, faint, Sky { ..overhead, cloud: 3 }) == 40
+  expect safe_seconds(:r, beside_bright_star, Sky { ..overhead, cloud: 3 }) == 40
 }
 
 test "the target counts too, alone or on top of its neighbor" {

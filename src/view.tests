@@ -94,8 +94,8 @@ test "a row with the widest figures is still one line of the request's page" {
   var widest = 0
   for tenths in 160..=190 {
     band = Band { target: Hundredths.units(tenths * 10), neighbor: none, goal: 299 }
-    dazzled = Band { ..band, neighbor: 0 }
-    form = Form { pattern: :grid, sky, bands: [band, band, dazzled, band, band] }
+    overloaded = Band { ..band, neighbor: 0 }
+    form = Form { pattern: :grid, sky, bands: [band, band, overloaded, band, band] }
     widest = max(widest, expect_whole_rows(form))
   }
 

@@ -1,17 +1,13 @@
-import ./form { Band, Sky, TargetMagnitude }
+import ./form { Band, Hours, Sky, TargetMagnitude }
 import ./instrument { Hundredths }
-import ./samples { Sample }
+import ./samples { Sample, dazzled, faint, fills_its_award, in_every_filter, unwanted }
 
-const unwanted = Band { is_wanted: false, target: 20, neighbor: none }
-const faint = Band { target: 23.5, neighbor: 15.2 }
-const dazzled = Band { target: 23.5, neighbor: 3 }
-
-fn verdict_for(g: Band, r: Band, awarded: form.Hours) -> Text {
-  verdict(Request(Form { awarded, bands: [unwanted, g, r, unwanted, unwanted] }))
+fn verdict_for(g: Band, r: Band, awarded: Hours, is_fitting: Bool = false) -> Text {
+  verdict(Request(Form { awarded, is_fitting, bands: [unwanted, g, r, unwanted, unwanted] }))
 }
 
 fn reason_for(band: Band, pattern: instrument.Pattern = :box) -> Text {
-  form = Form { pattern, bands: [band; 5] }
+  form = Form { ..in_every_filter(band), pattern }
   :unreachable(obstacle) = plan.choose(form, :r) else panic("it has a plan")
   reason(form, :r, obstacle)
 }
@@ -69,7 +65,7 @@ test "a star that's blamed overloads the detector by itself, and both are only i
   stars = near_the_limit(filter, sky)
   for target in stars {
     for neighbor in stars {
-      form = Form { sky, bands: [Band { target, neighbor }; 5] }
+      form = in_every_filter(Band { target, neighbor }, sky)
       :unreachable(obstacle) = plan.choose(form, filter) else continue
       said = reason(form, filter, obstacle)
       if said.starts_with("The target overloads") {
@@ -153,18 +149,9 @@ test "the verdict's figures are the total, the award and the difference" (sample
 }
 
 test "the rest of an incomplete request fits an award that it fills exactly" {
-  quick = Band { target: 21.83, neighbor: none, goal: 10 }
-  form = Form {
-    pattern: :stare,
-    awarded: 0.11,
-    bands: [unwanted, dazzled, quick, unwanted, unwanted],
-  }
-
+  var form = fills_its_award
+  form.bands[1] = dazzled
   expect verdict(Request(form)) == "INCOMPLETE: g unreachable. The rest fits: 0:06:36 of 0:06:36."
-}
-
-fn fitted_verdict_for(g: Band, r: Band, awarded: form.Hours) -> Text {
-  verdict(Request(Form { awarded, is_fitting: true, bands: [unwanted, g, r, unwanted, unwanted] }))
 }
 
 test "a reduced verdict names the filters that were lowered" {
@@ -177,9 +164,9 @@ test "a reduced verdict names the filters that were lowered" {
 }
 
 test "an incomplete verdict doesn't say that the rest fits if it was lowered" {
-  expect fitted_verdict_for(dazzled, faint, 1)
+  expect verdict_for(dazzled, faint, 1, is_fitting: true)
     == "INCOMPLETE: g unreachable. The rest fits: 0:58:23 of 1:00:00."
-  expect fitted_verdict_for(dazzled, Band { ..faint, goal: 21 }, 1)
+  expect verdict_for(dazzled, Band { ..faint, goal: 21 }, 1, is_fitting: true)
     == "INCOMPLETE: g unreachable. The rest, reduced: 0:58:23 of 1:00:00."
 }
 
