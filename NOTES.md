@@ -77,8 +77,8 @@
 
 ### The screen
 - In a filter's row, the noise panel is for that filter, even if it isn't wanted. In the upper
-  fields, it's for the filter in whose row a value was last changed, which is r at the start. If that
-  isn't wanted, it's for the first that is, and if none is, it says that no filter is chosen.
+  fields, it's for the filter in whose row a value was last changed, which is r at the start. If
+  that isn't wanted, it's for the first that is, and if none is, it says that no filter is chosen.
 - `h` counts as changing its filter. `f` doesn't, and nor does a step that's undone, a value that's
   refused or the value that's already there.
 - Below 24 rows the noise panel is dropped, and below 80 by 17 the form asks for more room and

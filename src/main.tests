@@ -3,7 +3,7 @@ import sockets { FakeSignals }
 import system { FakeEnv, FakeLog, FakeStdin, FakeStdout }
 import unix { FakeTerminal }
 import ./fields { Field }
-import ./keyboard { application_down, back_tab, backspace, ctrl_c, delete, down, escape, up }
+import ./keyboard { application_down, back_tab, backspace, ctrl_c, delete, down, escape, left, up }
 
 with Env = FakeEnv.new(),
   Log = FakeLog.new(),
@@ -75,6 +75,12 @@ fn printed_after(bursts: [Str]) -> Text {
   output = Stdout.out.utf8_lossy()
   [_, .., request] = output.split_text("EXPOSURE REQUEST").list() else panic("nothing was printed")
   request
+}
+
+test "the keys in README.md's example give its request" {
+  request = printed_after(["23.2\t", "16\r", up.repeat(5) + left + "2.25", "{up}NGC 1300\t"])
+  expect request.starts_with(" for NGC 1300\n") and request.contains("Expose 12 × 64 s")
+  expect request.contains("FITS: takes 1:59:33 of the 2:15:00 awarded, with 0:15:27 to spare.")
 }
 
 test "an Esc that arrives with the next key cancels a number, and that key begins another" {
